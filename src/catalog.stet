@@ -1,0 +1,91 @@
+// The school's own catalog of skills, exercises and prerequisites.
+import json { Json }
+import scan
+import ./names { Id, Line }
+
+pub type Traffic = light | moderate | heavy
+
+// How many unprompted successes a skill needs before it's put forward.
+pub type Required = Int where it >= 1
+
+pub data Skill { id: Id, title: Line, successes: Required? }
+
+pub data Exercise {
+  id: Id,
+  title: Line,
+  traffic: Traffic,
+  skills: List<Id>,              // what it tests
+  prerequisites: List<Id> = [],  // the skills that have to be signed off first
+}
+
+// `successes` is for the skills that don't give their own number.
+pub data Catalog { successes: Required, skills: List<Skill>, exercises: List<Exercise> }
+
+pub Traffic is Json
+pub Catalog is Json
+
+pub data InvalidCatalog { message: Text }
+
+pub fn parse(text: Str) -> Catalog {
+  catalog = json.decode_strict<Catalog>(text) catch e {
+    place = if e.offset is some(at) { "line {scan.position(text, at).line}: " } else { "" }
+    fail InvalidCatalog { message: "{place}{e}" }
+  }
+
+  if catalog.first_mistake() is some(message) { fail InvalidCatalog { message } }
+  catalog
+}
+
+pub fn Catalog.required(self, skill: Skill) -> Required { skill.successes else @successes }
+
+fn Catalog.first_mistake(self) -> Text? {
+  if @skills.is_empty() { return "it has no skills" }
+  skill_ids = @skills.map(skill => skill.id)
+  if first_repeat(skill_ids) is some(id) { return "there are two skills called {id}" }
+  if first_repeat(@exercises.map(exercise => exercise.id)) is some(id) {
+    return "there are two exercises called {id}"
+  }
+
+  known = Set.of(skill_ids)
+  for exercise in @exercises {
+    if exercise.skills.is_empty() { return "exercise {exercise.id} tests no skills" }
+    if (first_repeat(exercise.skills) else first_repeat(exercise.prerequisites)) is some(id) {
+      return "exercise {exercise.id} lists {id} twice"
+    }
+
+    if (exercise.skills + exercise.prerequisites).first_where(id => not known.has(id)) is some(id) {
+      return "exercise {exercise.id} names {id}, which isn't a skill"
+    }
+  }
+
+  none
+}
+
+fn first_repeat(ids: [Id]) -> Id? {
+  var seen = Set<Text>()
+  for id in ids {
+    if not seen.add(id) { return id }
+  }
+
+  none
+}
+
+// The skills that a trainee who follows the recommendations can never get signed off, because too
+// few of the exercises that test them ever open. Prerequisites that form a circle end up here.
+pub fn Catalog.dead_ends(self) -> List<Skill> {
+  var reachable = Set<Text>()
+  loop {
+    var open_exercises = Map<Text, Int>()
+    for exercise in @exercises {
+      if not exercise.prerequisites.all(id => reachable.has(id)) { continue }
+      for id in exercise.skills { open_exercises.increment(id) }
+    }
+
+    before = reachable.size
+    for skill in @skills {
+      if (open_exercises.get(skill.id) else 0) >= @required(skill) { reachable.add(skill.id) }
+    }
+
+    if reachable.size == before { return @skills.filter(skill => not reachable.has(skill.id)) }
+  }
+}
