@@ -1,0 +1,86 @@
+// Turns an instructor's marks for a mixed exercise into a finding for each skill.
+import json { Json }
+import ./catalog { Exercise, Traffic }
+import ./estimate { Chance, Estimate, Mark }
+import ./names { Id }
+
+// The result of the whole exercise, and the skills that the instructor marked one by one.
+pub data Sheet {
+  result: Mark,
+  passed: List<Id> = [],
+  prompted: List<Id> = [],
+  failed: List<Id> = [],
+  untested: List<Id> = [],  // the exercise lists them, but they never came up
+}
+
+// What one session showed about one skill. If the skill shares the blame for a poor result,
+// `others` is the chance that the rest of those who share it went well.
+pub data Finding { mark: Mark, others: Chance? = none }
+
+pub Finding is Json
+
+pub type InvalidSheet = not_in_exercise(Id) | marked_twice(Id) | nothing_tested
+
+pub fn Sheet.validate(self, exercise: Exercise) {
+  var seen = Set<Text>()
+  for skill in @passed + @prompted + @failed + @untested {
+    if not exercise.skills.has(skill) { fail InvalidSheet.not_in_exercise(skill) }
+    if not seen.add(skill) { fail InvalidSheet.marked_twice(skill) }
+  }
+
+  if exercise.skills.all(skill => @untested.has(skill)) { fail InvalidSheet.nothing_tested }
+}
+
+pub spec fn was_tested(skill: Str, exercise: Exercise, sheet: Sheet) -> Bool {
+  (any id in exercise.skills { id == skill }) and every id in sheet.untested { id != skill }
+}
+
+// The instructor said that it went well, by name or with the whole exercise, and nothing against
+// it.
+pub spec fn went_well_unprompted(skill: Str, sheet: Sheet) -> Bool {
+  (sheet.result is :pass or any id in sheet.passed { id == skill })
+    and (every id in sheet.prompted { id != skill })
+    and every id in sheet.failed { id != skill }
+}
+
+// `estimate_of` gives a skill's estimate before the session, which decides its share of any blame.
+pub fn Sheet.findings(
+  self,
+  exercise: Exercise,
+  traffic: Traffic,
+  estimate_of: pure fn(Str) -> Estimate,
+) -> Map<Text, Finding> {
+  claim every skill, finding in result {
+    was_tested(skill, exercise, self)
+      and (finding.mark is :pass) == went_well_unprompted(skill, self)
+  }
+
+  tested = exercise.skills.filter(skill => not @untested.has(skill))
+  unmarked = tested.filter(skill => @own_mark(skill) is none)
+  before = unmarked.map(skill => (skill, estimate_of(skill)))
+  var findings = Map<Text, Finding>()
+  for skill in tested {
+    if @own_mark(skill) is some(mark) {
+      findings[skill] = Finding { mark }
+    } else if @result is :pass {
+      findings[skill] = Finding { mark: :pass }
+    } else if not @explains_result() {
+      rest = before.filter_map(((id, estimate)) => if id == skill { none } else { estimate })
+      others = if rest.is_empty() { none } else { estimate.chance_all_go_well(rest, traffic) }
+      findings[skill] = Finding { mark: @result, others }
+    }
+  }
+
+  findings
+}
+
+fn Sheet.own_mark(self, skill: Id) -> Mark? {
+  if @failed.has(skill) { return :fail }
+  if @prompted.has(skill) { return :prompted }
+  if @passed.has(skill) { :pass } else { none }
+}
+
+// Once a skill's own mark accounts for a poor result, the result says nothing about the others.
+fn Sheet.explains_result(self) -> Bool {
+  not @failed.is_empty() or (@result is :prompted and not @prompted.is_empty())
+}
