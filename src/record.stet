@@ -1,0 +1,119 @@
+// One trainee's saved record. A skill's estimate is worked out from that skill's findings alone,
+// and a finding never changes once it's entered, so no session reaches a skill that it didn't test.
+import json { Json }
+import time { Date }
+import ./catalog { Exercise, Traffic }
+import ./estimate { Estimate }
+import ./marking { Finding, Sheet }
+import ./names { Id, Line }
+
+// It keeps what was tested and in what traffic, so a later edit of the catalog can't rewrite it.
+pub data Session {
+  number: Int,
+  date: Date,
+  exercise: Id,
+  traffic: Traffic,
+  instructor: Line?,
+  findings: Map<Text, Finding>,
+}
+
+// A session as the instructor gives it.
+pub data Entry { date: Date, traffic: Traffic, instructor: Line? = none, sheet: Sheet }
+
+// A skill's estimate as it stood after its latest session.
+pub data SavedEstimate { millionths: Estimate, date: Date }
+
+pub type Record {
+  pub readonly sessions: List<Session>,  // in the order they were entered
+  pub readonly estimates: Map<Text, SavedEstimate>,
+  last_number: Size,
+}
+
+pub Record is Json { is_saved = true }
+
+// One session, as one skill saw it.
+pub data Observation { session: Int, date: Date, exercise: Id, traffic: Traffic, finding: Finding }
+
+pub fn Record.new() -> Record { Record { sessions: [], estimates: Map(), last_number: 0 } }
+
+pub fn Session.observation(self, skill: Str) -> Observation? {
+  finding = try @findings.get(skill)
+  Observation { session: @number, date: @date, exercise: @exercise, traffic: @traffic, finding }
+}
+
+// Oldest first. The sessions of one day are in the order they were entered.
+pub fn Record.history(self, skill: Str) -> List<Observation> {
+  @sessions.filter_map(session => session.observation(skill)).sorted_by(seen => seen.date)
+}
+
+// The skill's estimate on a day that isn't before its latest session.
+pub fn Record.estimate_on(self, skill: Str, date: Date) -> Estimate {
+  faded(@estimates.get(skill), date)
+}
+
+// Adds the session, and updates the estimates of the skills that it tested.
+pub fn Record.enter(edit self, exercise: Exercise, entry: Entry) {
+  claim if fails { identical(self, old self) }
+  claim if succeeds {
+    @sessions.size == (old @sessions).size + 1
+      and identical(@sessions[..@sessions.size - 1], old @sessions)
+  }
+
+  claim if succeeds and @sessions.last() is some(added) {
+    added.date == entry.date
+      and added.exercise == exercise.id
+      and every skill, finding in added.findings {
+        marking.was_tested(skill, exercise, entry.sheet)
+          and (finding.mark is :pass) == marking.went_well_unprompted(skill, entry.sheet)
+      }
+  }
+
+  claim every skill: Text {
+    marking.was_tested(skill, exercise, entry.sheet)
+      or @estimates.get(skill) == (old @estimates).get(skill)
+  }
+
+  entry.sheet.validate(exercise)
+
+  // Marks may be entered late, so blame is shared by what was known on the session's own day.
+  findings = entry.sheet.findings(exercise, entry.traffic, skill => {
+    faded(replay(@history(skill).filter(seen => seen.date <= entry.date)), entry.date)
+  })
+
+  @last_number += 1
+  @sessions.push(Session {
+    number: @last_number,
+    date: entry.date,
+    exercise: exercise.id,
+    traffic: entry.traffic,
+    instructor: entry.instructor,
+    findings,
+  })
+
+  for skill, _ in findings { @update_estimate(skill) }
+}
+
+fn Record.update_estimate(edit self, skill: Str) {
+  if replay(@history(skill)) is some(saved) {
+    @estimates[skill] = saved
+  } else {
+    _ = @estimates.swap_remove(skill)
+  }
+}
+
+fn replay(history: [Observation]) -> SavedEstimate? {
+  var saved: SavedEstimate? = none
+  for seen in history {
+    before = faded(saved, seen.date)
+    others = seen.finding.others else estimate.certain
+    millionths = estimate.after_mark(before, seen.finding.mark, seen.traffic, others)
+    saved = SavedEstimate { millionths, date: seen.date }
+  }
+
+  saved
+}
+
+fn faded(saved: SavedEstimate?, date: Date) -> Estimate {
+  latest = saved else return estimate.starting
+  estimate.after_idle_days(latest.millionths, time.days_between(latest.date, date))
+}

@@ -1,0 +1,66 @@
+// What the tests of several modules share: a small school, and short ways to fill in a record.
+import time { Date }
+import ./catalog { Catalog, Exercise, Skill, Traffic }
+import ./estimate { Mark }
+import ./marking { Sheet }
+import ./names { Id }
+import ./record { Entry, Record }
+
+// Each exercise is named after the skills that it tests. Skill c comes after a.
+pub type Drill = a | b | ab | ab_heavy | ac | abc
+
+pub fn Drill.exercise(self) -> Exercise {
+  id = Id.of("{self}") else panic("a case's name is an id")
+  skills = id.cut('_').0.char_list().filter_map(letter => Id.of("{letter}"))
+  traffic: Traffic = if self is :ab_heavy { :heavy } else { :moderate }
+  Exercise {
+    id,
+    title: "Drill",
+    traffic,
+    skills,
+    prerequisites: if skills.has("c") { ["a"] } else { [] },
+  }
+}
+
+pub fn small_school() -> Catalog {
+  skills = Drill.abc.exercise().skills.map(id => Skill { id, title: "Skill", successes: none })
+  Catalog { successes: 2, skills, exercises: Drill.all.map(drill => drill.exercise()) }
+}
+
+pub fn day(number: Int) -> Date {
+  Date.of(2026, 12, 31)?.plus_days(number) else panic("the tests stay near 2027")
+}
+
+// There are few days, so that generated sessions often share one.
+pub type DayNumber = Int where 1 <= it <= 6
+pub type OwnMark = unmarked | passed | prompted | failed | untested
+
+// `marks` are for the exercise's skills, in order.
+pub data Run { drill: Drill, day: DayNumber, result: Mark, marks: [OwnMark; 3] = [:unmarked; 3] }
+
+pub fn Run.entry(self) -> Entry {
+  var sheet = Sheet { result: @result }
+  exercise = @drill.exercise()
+  for at, skill in exercise.skills {
+    match @marks[at] {
+      :unmarked => {}
+      :passed => sheet.passed.push(skill)
+      :prompted => sheet.prompted.push(skill)
+      :failed => sheet.failed.push(skill)
+      :untested => sheet.untested.push(skill)
+    }
+  }
+
+  Entry { date: day(@day), traffic: exercise.traffic, sheet }
+}
+
+// A run that tests nothing is refused, and leaves the record as it was.
+pub fn Run.enter_in(self, edit record: Record) {
+  record.enter(@drill.exercise(), @entry()) catch :nothing_tested {}
+}
+
+pub fn record_of(runs: [(Drill, DayNumber, Mark)]) -> Record {
+  var record = Record.new()
+  for (drill, number, result) in runs { Run { drill, day: number, result }.enter_in(edit record) }
+  record
+}
