@@ -1,24 +1,45 @@
-// The command line. Each command reads the school's folder, asks the rules, and returns its text.
+// The command line and the exit codes: 1 for a request that's refused, 2 for a command line or a
+// file that can't be used, and 3 if the work was done but its report couldn't be printed.
 import cli
 import io
 import system
-import ./report
+import time { Date }
+import zone
+import ./commands { SessionOptions }
+import ./estimate { Mark }
+import ./names { Id }
 import ./school
 
 // Tracks a trainee controller's skills, and chooses the next simulator exercise.
 data Options {
   school: cli.File?,  // the folder that has catalog.json, if it isn't this one
+  today: Date?,       // act as if today were this day, as in 2027-01-08
   command: Command,
 }
 
 type Command =
-  | check  // look for mistakes in the catalog
+  // look for mistakes in the catalog
+  | check
+  // start a trainee's record
+  | enroll(trainee: Id)
+  // enter a session, whose result is pass, prompted or fail
+  | record(trainee: Id, exercise: Id, result: Mark, SessionOptions)
+  // list the sessions
+  | history(trainee: Id)
 
-Options is cli.Cli { school as "--school FOLDER", command as "COMMAND" }
+Options is cli.Cli {
+  school as "--school FOLDER", today as "--today DATE", command as "COMMAND"
+}
 
-fn run(folder: Path, command: Command) -> Text {
-  match command {
-    :check => report.catalog_check(school.read_catalog(folder))
+fn run(options: Options) -> Text {
+  folder = options.school?.path() else "."
+  today = options.today else school.local_date()
+  match options.command {
+    :check => commands.check(folder)
+    :enroll(trainee) => commands.enroll(folder, trainee)
+    :record(trainee, exercise, result, session) =>
+      commands.record_session(folder, today, trainee, exercise, result, session)
+    :history(trainee) => commands.history(folder, trainee)
   }
 }
 
@@ -28,10 +49,14 @@ fn stop(exit_code: u8, message: Str) -> u8 {
 
 fn main() -> u8 {
   options = cli.read<Options>("trainee", reject_repeats: true) catch e { return cli.report(e) }
-  output = run(options.school?.path() else ".", options.command) catch e {
+  output = run(options) catch e {
     return match e {
+      commands.Refused(refused) => stop(1, refused.message)
+      school.EnrollmentError(:not_enrolled(trainee)) => stop(1, "{trainee} isn't enrolled")
+      school.EnrollmentError(:already_enrolled(trainee)) => stop(1, "{trainee} is already enrolled")
       school.UnreadableFile(file) => stop(2, file.message)
       io.Error(reason) => stop(2, reason.unquoted())
+      zone.UnknownZone(unknown) => stop(2, "{unknown}")
     }
   }
 

@@ -1,10 +1,16 @@
 // These tests run the real main on a simulated machine.
-import server/scenarios { CommandResult, run_command, write_file }
+import server/scenarios {
+  CommandResult, check_all_or_nothing, check_concurrent, read_file, run_command, write_file,
+}
 
 const example: [u8] = embed "../example/catalog.json"
 
+// The example school, with ann enrolled.
 fn in_example_school(scene: fn()) {
-  scenarios.run(main, autostart: false, files: [("catalog.json", example)], scene)
+  scenarios.run(main, autostart: false, files: [("catalog.json", example)], () => {
+    expect output("enroll ann") == "Enrolled ann.\n"
+    scene()
+  })
 }
 
 // Runs a command that has to succeed, and returns what it prints.
@@ -15,7 +21,9 @@ fn output(arguments: Str) -> Text {
 }
 
 fn expect_error(arguments: Str, exit_code: u8, message: Str) {
+  before = read_file("trainees/ann.json")
   expect run_command(arguments) == CommandResult { exit_code, stderr: "trainee: {message}\n" }
+  expect read_file("trainees/ann.json") == before
 }
 
 test "check counts the catalog, and warns of a dead end" with scenarios {
@@ -39,4 +47,85 @@ test "a catalog that's missing or wrong stops the command" with scenarios {
     write_file("catalog.json", example.replace(`"B2"`, `"B1"`))
     expect_error("check", 2, "catalog.json: there are two exercises called B1")
   })
+}
+
+test "sessions are saved, and the history lists them by date" with scenarios {
+  in_example_school(() => {
+    expect output("history ann") == "No sessions yet.\n"
+    expect output("record ann B4 fail --pass phraseology --by 'J. Ruiz' --today 2027-01-05") == """
+      Recorded session 1: B4 on 2027-01-05, moderate traffic, marked by J. Ruiz
+        phraseology  pass           30%  ->  68%
+        scanning     fail (shared)  30%  ->  23%
+        vectoring    fail (shared)  30%  ->  23%
+
+      """
+    expect output(
+      "record ann B2 pass --untested scanning --traffic heavy --date 2027-01-04 --today 2027-01-05"
+    ) == """
+      Recorded session 2: B2 on 2027-01-04, heavy traffic
+        phraseology  pass         68%  ->  94%
+        scanning     no evidence  23%
+
+      """
+    expect output("history ann") == """
+      session 2: B2 on 2027-01-04, heavy traffic
+        phraseology  pass
+      session 1: B4 on 2027-01-05, moderate traffic, marked by J. Ruiz
+        phraseology  pass
+        scanning     fail (shared)
+        vectoring    fail (shared)
+
+      """
+  })
+}
+
+table BadRecord | arguments: Str                                | message: Str {
+  trainee       | "bob B1 pass"                                 | "bob isn't enrolled"
+  exercise      | "ann Z9 pass"                                 | "the catalog has no exercise called Z9"
+  skill         | "ann B1 pass --pass handoff"                  | "B1 doesn't test handoff; it tests phraseology"
+  twice         | "ann B2 pass --pass scanning --fail scanning" | "scanning has two marks"
+  empty         | "ann B1 pass --untested phraseology"          | "no skill was tested, so there's nothing to record"
+  future        | "ann B1 pass --date 2027-01-06"               | "2027-01-06 is in the future"
+  repeat        | "ann B3 pass"                                 | "session 1 is already B3 on 2027-01-05; add --again if this is another run"
+}
+
+test "marks that are refused change nothing" (bad: BadRecord) with scenarios {
+  in_example_school(() => {
+    _ = output("record ann B3 pass --today 2027-01-05")
+    expect_error("record {bad.arguments} --today 2027-01-05", 1, bad.message)
+    expect output("record ann B3 pass --again --today 2027-01-05").starts_with("Recorded session 2")
+  })
+}
+
+test "a record is never overwritten, even if it's damaged" with scenarios {
+  in_example_school(() => {
+    _ = output("record ann B1 pass --today 2027-01-05")
+    expect_error("enroll ann", 1, "ann is already enrolled")
+    expect_error(
+      "record ann B2 pass --today 2027-01-04",
+      1,
+      "session 1 is dated 2027-01-05, but today is 2027-01-04",
+    )
+    expect run_command("enroll ../catalog").exit_code == 2
+    write_file("trainees/ann.json", "\{}")
+    expect_error("record ann B1 pass", 2, `trainees/ann.json is damaged: "sessions": is needed`)
+  })
+}
+
+table Change  | arguments: Str {
+  enroll      | "enroll bob"
+  record_pass | "record ann B2 pass --today 2027-01-05"
+  record_fail | "record ann B4 fail --today 2027-01-05"
+}
+
+const reads: List<Text> = ["history ann", "history bob"]
+
+test "two commands at once act as if one ran after the other" (first: Change, second: Change)
+    with scenarios {
+  in_example_school(() => check_concurrent(first.arguments, second.arguments, reads: reads))
+}
+
+test "after a crash or a disk failure, a change is whole or absent" (change: Change)
+    with scenarios {
+  in_example_school(() => check_all_or_nothing(change.arguments, reads: reads))
 }

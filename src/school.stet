@@ -1,11 +1,68 @@
-// The school's folder, which holds catalog.json.
+// The school's folder, which holds catalog.json, and a file for each trainee in trainees/.
 import io
+import json
+import system
+import time { Date }
+import zone
 import ./catalog { Catalog }
+import ./names { Id }
+import ./record { Record }
 
 pub data UnreadableFile { message: Text }
+pub type EnrollmentError = not_enrolled(Id) | already_enrolled(Id)
+
+// A day is the school's own, so an evening session isn't dated tomorrow.
+pub fn local_date() -> Date { zone.local(system.time_zone()).to_local(Clock.now()).date }
 
 pub fn read_catalog(folder: Path) -> Catalog {
   catalog.parse(io.read_text("{folder}/catalog.json")) catch catalog.InvalidCatalog(invalid) {
     fail UnreadableFile { message: "catalog.json: {invalid.message}" }
+  }
+}
+
+pub fn enroll(folder: Path, trainee: Id) {
+  io.make_folders("{folder}/trainees")
+  io.save_new(
+    record_path(folder, trainee),
+    encode(Record.new()),
+  ) catch io.Error { reason: :exists, .. } {
+    fail EnrollmentError.already_enrolled(trainee)
+  }
+}
+
+pub fn read_record(folder: Path, trainee: Id) -> Record {
+  saved = io.read(record_path(folder, trainee)) catch io.Error { reason: :missing, .. } {
+    fail EnrollmentError.not_enrolled(trainee)
+  }
+
+  decode(trainee, saved)
+}
+
+// Makes the change while other runs wait, and returns its report once it's saved. If the change
+// fails, nothing is saved.
+pub fn change_record<E>(
+  folder: Path,
+  trainee: Id,
+  change: pure fn(edit Record) -> Text fails E,
+) -> Text {
+  path = record_path(folder, trainee)
+  if not io.exists(path) { fail EnrollmentError.not_enrolled(trainee) }
+  var report = ""
+  io.update(path, saved => {
+    var record = decode(trainee, saved else fail EnrollmentError.not_enrolled(trainee))
+    report = change(edit record)
+    encode(record).into_bytes()
+  })
+
+  report
+}
+
+fn record_path(folder: Path, trainee: Id) -> Path { "{folder}/trainees/{trainee}.json" }
+
+fn encode(record: Record) -> Text { json.pretty(json.encode(record)) + "\n" }
+
+fn decode(trainee: Id, saved: [u8]) -> Record {
+  json.decode_saved<Record>(saved) catch e {
+    fail UnreadableFile { message: "trainees/{trainee}.json is damaged: {e}" }
   }
 }

@@ -20,3 +20,11 @@ expect() {
 expect 0 usage --help
 expect 0 '6 skills and 11 exercises' check
 expect 2 'no such file or folder' check --school nowhere
+
+expect 0 'Enrolled ann' enroll ann
+expect 0 "B1 on $(date +%Y-)" record ann B1 pass
+
+# Twenty instructors at once. Every session has to be kept, with a number of its own.
+for _ in $(seq 20); do "$PROGRAM" record ann B4 fail --again > /dev/null & done
+wait
+[ "$("$PROGRAM" history ann | grep '^session' | cut -d: -f1 | sort -u | wc -l)" -eq 21 ]

@@ -1,0 +1,97 @@
+// Each command reads the school's folder, asks the rules, and returns the text to print.
+import cli
+import time { Date }
+import ./catalog { Traffic }
+import ./estimate { Mark }
+import ./marking { Sheet }
+import ./names { Id, Line }
+import ./record { Entry, Record }
+import ./report
+import ./school
+
+// The request can't be done, and nothing has changed.
+pub data Refused { message: Text }
+
+pub data SessionOptions {
+  passed: List<Id>,    // a skill that went well without prompting
+  prompted: List<Id>,  // a skill that needed a prompt
+  failed: List<Id>,    // a skill that went wrong
+  untested: List<Id>,  // a skill that never came up
+  traffic: Traffic?,   // the traffic, if it wasn't the catalog's
+  date: Date?,         // the day of the session, if it wasn't today
+  by: Line?,           // the instructor
+  again: Bool,         // this exercise was run more than once that day
+}
+
+pub SessionOptions is cli.Cli {
+  passed as "--pass SKILL"
+  prompted as "--prompted SKILL"
+  failed as "--fail SKILL"
+  untested as "--untested SKILL"
+  traffic as "--traffic"
+  date as "--date DATE"
+  by as "--by NAME"
+}
+
+pub fn check(folder: Path) -> Text { report.catalog_check(school.read_catalog(folder)) }
+
+pub fn enroll(folder: Path, trainee: Id) -> Text {
+  _ = school.read_catalog(folder)  // Without one, this is probably the wrong folder.
+  school.enroll(folder, trainee)
+  "Enrolled {trainee}.\n"
+}
+
+pub fn record_session(
+  folder: Path,
+  today: Date,
+  trainee: Id,
+  exercise_id: Id,
+  result: Mark,
+  options: SessionOptions,
+) -> Text {
+  catalog = school.read_catalog(folder)
+  exercise = catalog.exercises.first_where(exercise => exercise.id == exercise_id)
+    else fail Refused { message: "the catalog has no exercise called {exercise_id}" }
+  date = options.date else today
+  if date > today { fail Refused { message: "{date} is in the future" } }
+  SessionOptions { passed, prompted, failed, untested, .. } = options
+  sheet = Sheet { result, passed, prompted, failed, untested }
+  entry = Entry {
+    date,
+    traffic: options.traffic else exercise.traffic,
+    instructor: options.by,
+    sheet,
+  }
+
+  school.change_record(folder, trainee, (edit record) => {
+    refuse_if_later(record, today)
+    if not options.again { refuse_if_entered(record, exercise.id, date) }
+    before = copy record
+    record.enter(exercise, entry) catch invalid {
+      fail Refused { message: report.invalid_sheet(invalid, exercise) }
+    }
+
+    report.entered(exercise, before, record, today)
+  })
+}
+
+pub fn history(folder: Path, trainee: Id) -> Text {
+  report.history(school.read_record(folder, trainee))
+}
+
+// A record from the future means that a clock or a date was wrong, so no estimate can be trusted.
+fn refuse_if_later(record: Record, today: Date) {
+  if record.sessions.first_where(session => session.date > today) is some(later) {
+    fail Refused { message: "session {later.number} is dated {later.date}, but today is {today}" }
+  }
+}
+
+// Marks that were typed twice would count as twice the evidence.
+fn refuse_if_entered(record: Record, exercise: Id, date: Date) {
+  same = record.sessions.first_where(
+    session => session.exercise == exercise and session.date == date
+  ) else return
+  fail Refused {
+    message: "session {same.number} is already {exercise} on {date}; add --again if this is another run",
+  }
+}
