@@ -5,6 +5,7 @@ import ./catalog { Traffic }
 import ./estimate { Mark }
 import ./marking { Sheet }
 import ./names { Id, Line }
+import ./progress
 import ./record { Entry, Record }
 import ./report
 import ./school
@@ -32,6 +33,12 @@ pub SessionOptions is cli.Cli {
   date as "--date DATE"
   by as "--by NAME"
 }
+
+pub data SignOffOptions {
+  by: Line,  // the instructor who signs
+}
+
+pub SignOffOptions is cli.Cli { by as "--by NAME" }
 
 pub fn check(folder: Path) -> Text { report.catalog_check(school.read_catalog(folder)) }
 
@@ -72,6 +79,36 @@ pub fn record_session(
     }
 
     report.entered(exercise, before, record, today)
+  })
+}
+
+pub fn status(folder: Path, today: Date, trainee: Id) -> Text {
+  catalog = school.read_catalog(folder)
+  record = school.read_record(folder, trainee)
+  refuse_if_later(record, today)
+  report.status(progress.standings(catalog, record, today))
+}
+
+pub fn sign_off(folder: Path, today: Date, trainee: Id, skill_id: Id, instructor: Line) -> Text {
+  catalog = school.read_catalog(folder)
+  skill = catalog.skills.first_where(skill => skill.id == skill_id)
+    else fail Refused { message: "the catalog has no skill called {skill_id}" }
+
+  school.change_record(folder, trainee, (edit record) => {
+    refuse_if_later(record, today)
+    record.sign_off(catalog, skill, instructor, today) catch _ {
+      reason = report.stage_text(progress.standing(catalog, record, skill, today))
+      fail Refused { message: "{skill.id} isn't up for sign-off: {reason}" }
+    }
+
+    report.signed_off(catalog, record, skill.id)
+  })
+}
+
+pub fn withdraw(folder: Path, trainee: Id, skill: Id) -> Text {
+  school.change_record(folder, trainee, (edit record) => {
+    sign_off = record.withdraw(skill) else fail Refused { message: "{skill} isn't signed off" }
+    "Withdrew the sign-off of {skill} by {sign_off.instructor} on {sign_off.date}.\n"
   })
 }
 

@@ -5,7 +5,7 @@ import io
 import system
 import time { Date }
 import zone
-import ./commands { SessionOptions }
+import ./commands { SessionOptions, SignOffOptions }
 import ./estimate { Mark }
 import ./names { Id }
 import ./school
@@ -24,6 +24,12 @@ type Command =
   | enroll(trainee: Id)
   // enter a session, whose result is pass, prompted or fail
   | record(trainee: Id, exercise: Id, result: Mark, SessionOptions)
+  // show each skill's estimate and successes
+  | status(trainee: Id)
+  // sign off a skill that's ready
+  | sign_off(trainee: Id, skill: Id, SignOffOptions)
+  // take a sign-off back
+  | withdraw(trainee: Id, skill: Id)
   // list the sessions
   | history(trainee: Id)
 
@@ -39,6 +45,9 @@ fn run(options: Options) -> Text {
     :enroll(trainee) => commands.enroll(folder, trainee)
     :record(trainee, exercise, result, session) =>
       commands.record_session(folder, today, trainee, exercise, result, session)
+    :status(trainee) => commands.status(folder, today, trainee)
+    :sign_off(trainee, skill, signer) => commands.sign_off(folder, today, trainee, skill, signer.by)
+    :withdraw(trainee, skill) => commands.withdraw(folder, trainee, skill)
     :history(trainee) => commands.history(folder, trainee)
   }
 }

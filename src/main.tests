@@ -79,6 +79,74 @@ test "sessions are saved, and the history lists them by date" with scenarios {
   })
 }
 
+// After this, phraseology is ready for sign-off.
+fn first_two_days() {
+  _ = output("record ann B4 fail --pass phraseology --today 2027-01-04")
+  _ = output("record ann B2 pass --today 2027-01-05")
+  _ = output("record ann B1 pass --today 2027-01-05")
+}
+
+test "status shows each skill, and the evidence for those that are ready" with scenarios {
+  in_example_school(() => {
+    first_two_days()
+    expect output("status ann --today 2027-01-05") == """
+      skill        estimate  successes  last tested  standing
+      phraseology       93%     2 of 2  2027-01-05   ready for sign-off
+      scanning          48%     1 of 3  2027-01-05   needs 2 more successes
+      vectoring         23%     0 of 3  2027-01-04   in doubt after its latest mark
+      handoff           30%     0 of 2  never        not tested
+      separation        30%     0 of 3  never        not tested
+      sequencing        30%     0 of 2  never        not tested
+
+      Ready for sign-off:
+        phraseology (93%): passed B4 on 2027-01-04, B2 on 2027-01-05
+
+      """
+    later = output("status ann --today 2027-04-05")
+    expect later.contains("61%     2 of 2  2027-01-05   needs an estimate of 85%")
+    expect later.ends_with("Ready for sign-off: none\n")
+    expect_error(
+      "status ann --today 2027-01-04",
+      1,
+      "session 2 is dated 2027-01-05, but today is 2027-01-04",
+    )
+  })
+}
+
+test "only a skill that's ready can be signed off, and that can be withdrawn" with scenarios {
+  in_example_school(() => {
+    first_two_days()
+    by = "--by Ruiz --today 2027-01-05"
+    expect_error(
+      "sign-off ann scanning {by}",
+      1,
+      "scanning isn't up for sign-off: needs 2 more successes",
+    )
+    expect_error("sign-off ann typing {by}", 1, "the catalog has no skill called typing")
+    expect_error("withdraw ann phraseology", 1, "phraseology isn't signed off")
+    expect run_command("sign-off ann phraseology --today 2027-01-05").exit_code == 2
+
+    expect output("sign-off ann phraseology {by}") == "Signed off phraseology. This opens S1, S2.\n"
+    expect_error(
+      "sign-off ann phraseology {by}",
+      1,
+      "phraseology isn't up for sign-off: signed off by Ruiz on 2027-01-05",
+    )
+    expect output("status ann --today 2027-01-05").ends_with("Ready for sign-off: none\n")
+
+    expect output("withdraw ann phraseology")
+      == "Withdrew the sign-off of phraseology by Ruiz on 2027-01-05.\n"
+    expect output("status ann --today 2027-01-05").contains("ready for sign-off")
+  })
+}
+
+test "an exercise that was run too early is recorded with a note" with scenarios {
+  in_example_school(() => {
+    expect output("record ann C1 pass --today 2027-01-05")
+      .contains("Note: C1 has prerequisites that aren't signed off: scanning, vectoring\n")
+  })
+}
+
 table BadRecord | arguments: Str                                | message: Str {
   trainee       | "bob B1 pass"                                 | "bob isn't enrolled"
   exercise      | "ann Z9 pass"                                 | "the catalog has no exercise called Z9"
@@ -114,18 +182,25 @@ test "a record is never overwritten, even if it's damaged" with scenarios {
 
 table Change  | arguments: Str {
   enroll      | "enroll bob"
-  record_pass | "record ann B2 pass --today 2027-01-05"
+  record_pass | "record ann B3 pass --today 2027-01-05"
   record_fail | "record ann B4 fail --today 2027-01-05"
+  sign_off    | "sign-off ann phraseology --by Ruiz --today 2027-01-05"
 }
 
-const reads: List<Text> = ["history ann", "history bob"]
+const reads: List<Text> = ["history ann", "status ann --today 2027-01-05", "history bob"]
 
 test "two commands at once act as if one ran after the other" (first: Change, second: Change)
     with scenarios {
-  in_example_school(() => check_concurrent(first.arguments, second.arguments, reads: reads))
+  in_example_school(() => {
+    first_two_days()
+    check_concurrent(first.arguments, second.arguments, reads: reads)
+  })
 }
 
 test "after a crash or a disk failure, a change is whole or absent" (change: Change)
     with scenarios {
-  in_example_school(() => check_all_or_nothing(change.arguments, reads: reads))
+  in_example_school(() => {
+    first_two_days()
+    check_all_or_nothing(change.arguments, reads: reads)
+  })
 }

@@ -2,10 +2,11 @@
 // and a finding never changes once it's entered, so no session reaches a skill that it didn't test.
 import json { Json }
 import time { Date }
-import ./catalog { Exercise, Traffic }
+import ./catalog { Catalog, Exercise, Skill, Traffic }
 import ./estimate { Estimate }
 import ./marking { Finding, Sheet }
 import ./names { Id, Line }
+import ./progress
 
 // It keeps what was tested and in what traffic, so a later edit of the catalog can't rewrite it.
 pub data Session {
@@ -23,18 +24,28 @@ pub data Entry { date: Date, traffic: Traffic, instructor: Line? = none, sheet: 
 // A skill's estimate as it stood after its latest session.
 pub data SavedEstimate { millionths: Estimate, date: Date }
 
+// `sessions` are the numbers of the successes that it rests on.
+pub data SignOff { instructor: Line, date: Date, sessions: List<Int> }
+
 pub type Record {
   pub readonly sessions: List<Session>,  // in the order they were entered
   pub readonly estimates: Map<Text, SavedEstimate>,
+  pub readonly sign_offs: Map<Text, SignOff>,
   last_number: Size,
 }
+  // Nothing else signs a skill off, however good its marks are.
+  claim every method except [sign_off] {
+    every skill, _ in @sign_offs { (old @sign_offs).has(skill) }
+  }
 
 pub Record is Json { is_saved = true }
 
 // One session, as one skill saw it.
 pub data Observation { session: Int, date: Date, exercise: Id, traffic: Traffic, finding: Finding }
 
-pub fn Record.new() -> Record { Record { sessions: [], estimates: Map(), last_number: 0 } }
+pub fn Record.new() -> Record {
+  Record { sessions: [], estimates: Map(), sign_offs: Map(), last_number: 0 }
+}
 
 pub fn Session.observation(self, skill: Str) -> Observation? {
   finding = try @findings.get(skill)
@@ -92,6 +103,26 @@ pub fn Record.enter(edit self, exercise: Exercise, entry: Entry) {
 
   for skill, _ in findings { @update_estimate(skill) }
 }
+
+pub data NotReady {}
+
+pub fn Record.sign_off(edit self, catalog: Catalog, skill: Skill, instructor: Line, today: Date) {
+  claim succeeds == (progress.standing(catalog, old self, skill, today).stage is :ready)
+  claim if fails { identical(self, old self) } else { @sign_offs.has(skill.id) }
+  claim every other: Text {
+    other == skill.id or @sign_offs.get(other) == (old @sign_offs).get(other)
+  }
+
+  claim identical(self, Record { ..old self, sign_offs: @sign_offs })
+
+  standing = progress.standing(catalog, self, skill, today)
+  if standing.stage is not :ready { fail NotReady {} }
+  sessions = standing.counted.map(success => success.session).sorted()
+  @sign_offs[skill.id] = SignOff { instructor, date: today, sessions }
+}
+
+// Returns the sign-off that it took back, if there was one.
+pub fn Record.withdraw(edit self, skill: Str) -> SignOff? { @sign_offs.swap_remove(skill) }
 
 fn Record.update_estimate(edit self, skill: Str) {
   if replay(@history(skill)) is some(saved) {

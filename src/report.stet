@@ -4,6 +4,8 @@ import unicode
 import ./catalog { Catalog, Exercise }
 import ./estimate { Estimate }
 import ./marking { Finding, InvalidSheet }
+import ./names { Id }
+import ./progress { Standing }
 import ./record { Record, Session }
 
 pub fn catalog_check(catalog: Catalog) -> Text {
@@ -35,7 +37,62 @@ pub fn entered(exercise: Exercise, before: Record, after: Record, today: Date) -
     row([skill, finding_text(finding), was, "->", percent(after.estimate_on(skill, today))])
   })
 
-  "Recorded {session_heading(session)}\n{indented_table(rows, [:left, :left, :right, :left, :right])}"
+  var text = "Recorded {session_heading(session)}\n"
+  text.add(indented_table(rows, [:left, :left, :right, :left, :right]))
+  missing = exercise.prerequisites.filter(skill => not after.sign_offs.has(skill))
+  if not missing.is_empty() {
+    text.add("Note: {exercise.id} has prerequisites that aren't signed off: {missing.join(", ")}\n")
+  }
+
+  text
+}
+
+pub fn status(standings: [Standing]) -> Text {
+  heading = row(["skill", "estimate", "successes", "last tested", "standing"])
+  rows = standings.map(standing => row([
+    standing.skill.id,
+    percent(standing.estimate),
+    "{standing.counted.size} of {standing.required}",
+    if standing.latest is some(seen) { "{seen.date}" } else { "never" },
+    stage_text(standing),
+  ]))
+
+  table = unicode.format_table([heading] + rows, [:left, :right, :right, :left, :left])
+  "{table}\n{ready_list(standings)}"
+}
+
+pub fn stage_text(standing: Standing) -> Text {
+  missing = standing.required - standing.counted.size
+  match standing.stage {
+    :not_tested => "not tested"
+    :in_doubt => "in doubt after its latest mark"
+    :short => "needs {missing.with_noun("more success", "more successes")}"
+    :not_secure => "needs an estimate of {progress.secure_percent}%"
+    :ready => "ready for sign-off"
+    :signed_off(sign_off) => "signed off by {sign_off.instructor} on {sign_off.date}"
+  }
+}
+
+fn ready_list(standings: [Standing]) -> Text {
+  ready = standings.filter(standing => standing.stage is :ready)
+  if ready.is_empty() { return "Ready for sign-off: none\n" }
+  var text = "Ready for sign-off:\n"
+  for standing in ready {
+    evidence = standing.counted
+      .sorted_by(success => success.date)
+      .map(success => "{success.exercise} on {success.date}")
+    text.add("  {standing.skill.id} ({percent(standing.estimate)}): passed {evidence.join(", ")}\n")
+  }
+
+  text
+}
+
+// Names the exercises that were waiting only for this skill.
+pub fn signed_off(catalog: Catalog, record: Record, skill: Id) -> Text {
+  opened = catalog.exercises
+    .filter(exercise => exercise.prerequisites.has(skill) and progress.is_open(exercise, record))
+    .map(exercise => exercise.id)
+  "Signed off {skill}.{if opened.is_empty() { "" } else { " This opens {opened.join(", ")}." }}\n"
 }
 
 pub fn history(record: Record) -> Text {

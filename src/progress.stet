@@ -1,0 +1,101 @@
+// Where each skill stands today, and whether it's put forward for sign-off.
+import time { Date }
+import ./catalog { Catalog, Exercise, Required, Skill }
+import ./estimate { Estimate }
+import ./record { Observation, Record, SignOff }
+import ./successes { Success }
+
+// A skill isn't put forward with an estimate under this.
+pub const secure_percent = 85
+
+pub type Stage =
+  | not_tested
+  | in_doubt    // its latest mark was a prompt or a failure
+  | short       // it has too few successes
+  | not_secure  // it has the successes, but its estimate is low
+  | ready
+  | signed_off(SignOff)
+
+pub data Standing {
+  skill: Skill,
+  stage: Stage,
+  estimate: Estimate,
+  latest: Observation?,
+  required: Required,
+  successes: List<Success>,  // every unprompted one
+  counted: List<Success>,    // those that count toward the sign-off
+}
+
+spec fn is_on_record(success: Success, skill: Str, record: Record) -> Bool {
+  any session in record.sessions {
+    session.number == success.session
+      and session.exercise == success.exercise
+      and session.date == success.date
+      and session.findings.get(skill) is some(finding)
+      and finding.mark is :pass
+  }
+}
+
+// These are enough unprompted successes at the skill, and no two share an exercise or a day.
+pub spec fn earns_sign_off(
+  evidence: [Success],
+  skill: Skill,
+  catalog: Catalog,
+  record: Record,
+) -> Bool {
+  evidence.size >= (skill.successes else catalog.successes)
+    and successes.are_independent(evidence)
+    and every success in evidence { is_on_record(success, skill.id, record) }
+}
+
+pub fn standing(catalog: Catalog, record: Record, skill: Skill, today: Date) -> Standing {
+  claim result.skill == skill
+  claim if result.stage is :ready { earns_sign_off(result.counted, skill, catalog, record) }
+
+  // Old successes don't put forward a skill that has since gone wrong, or faded.
+  claim if result.stage is :ready {
+    record.estimate_on(skill.id, today) >= 850_000
+      and record.history(skill.id).last() is some(latest)
+      and latest.finding.mark is :pass
+  }
+
+  required = catalog.required(skill)
+  all = unprompted_successes(record, skill.id)
+  counted = successes.counted(all, required)
+  estimate = record.estimate_on(skill.id, today)
+  latest = record.history(skill.id).last()
+  stage: Stage = match latest {
+    _ if record.sign_offs.get(skill.id) is some(sign_off) => :signed_off(sign_off)
+    none => :not_tested
+    some(seen) if seen.finding.mark is not :pass => :in_doubt
+    some(_) if counted.size < required => :short
+    some(_) => if is_secure(estimate) { :ready } else { :not_secure }
+  }
+
+  Standing { skill, stage, estimate, latest, required, successes: all, counted }
+}
+
+// In the catalog's order.
+pub fn standings(catalog: Catalog, record: Record, today: Date) -> List<Standing> {
+  claim every each in result {
+    if each.stage is :ready { earns_sign_off(each.counted, each.skill, catalog, record) }
+  }
+
+  catalog.skills.map(skill => standing(catalog, record, skill, today))
+}
+
+pub fn is_open(exercise: Exercise, record: Record) -> Bool {
+  exercise.prerequisites.all(skill => record.sign_offs.has(skill))
+}
+
+pub fn is_secure(chance: Estimate) -> Bool { estimate.percent(chance) >= secure_percent }
+
+fn unprompted_successes(record: Record, skill: Str) -> List<Success> {
+  claim every success in result { is_on_record(success, skill, record) }
+
+  record.sessions.filter_map(session => {
+    finding = try session.findings.get(skill)
+    if finding.mark is not :pass { return none }
+    Success { session: session.number, exercise: session.exercise, date: session.date }
+  })
+}
