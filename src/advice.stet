@@ -1,0 +1,129 @@
+// Chooses the next exercise: first the skill that most needs work, and then the open exercise whose
+// result would say the most about it.
+import time { Date }
+import ./catalog { Catalog, Exercise }
+import ./estimate { Chance, Estimate }
+import ./names { Id }
+import ./progress { Standing }
+import ./record { Record }
+import ./successes { Success }
+
+// A skill that's signed off is refreshed once its estimate is under this.
+const rusty_percent = 60
+
+pub type Purpose = isolate | refresh | confirm | introduce
+
+// When an unprompted pass would add to the successes that count, from best to worst.
+pub type Gain = today | another_day | not_needed | nothing
+
+pub data Recommendation {
+  exercise: Exercise,
+  focus: Id,
+  purpose: Purpose,
+  gain: Gain,
+  others: Chance,  // that the exercise's other skills all go well
+  last_run: Date?,
+}
+
+// Lower comes first.
+table urgency(purpose: Purpose, gain: Gain) -> Int {
+  :isolate   | _            => 0
+  :refresh   | _            => 1
+  :confirm   | :another_day => 4
+  :confirm   | _            => 2
+  :introduce | _            => 3
+}
+
+// The best exercise for each skill that needs one, with the most urgent first.
+pub fn recommend(catalog: Catalog, record: Record, today: Date) -> List<Recommendation> {
+  claim every each in result { catalog.exercises.has(each.exercise) }
+  claim every each in result { each.exercise.skills.has(each.focus) }
+  claim every each in result {
+    every skill in each.exercise.prerequisites { record.sign_offs.has(skill) }
+  }
+
+  standings = progress.standings(catalog, record, today)
+  estimates = Map.of(standings, standing => (standing.skill.id, standing.estimate))
+  last_runs = last_runs_in(record)
+  open = catalog.exercises.filter(exercise => progress.is_open(exercise, record))
+  standings
+    .filter_map(standing => best_for(standing, open, estimates, last_runs, today))
+    .sorted_by(each => (urgency(each.purpose, each.gain), estimates[each.focus], -each.others))
+}
+
+fn purpose_for(standing: Standing) -> Purpose? {
+  latest = standing.latest else return :introduce
+  if latest.finding.mark is not :pass and not progress.is_secure(standing.estimate) {
+    return :isolate
+  }
+
+  match standing.stage {
+    :not_tested | :in_doubt | :short | :not_secure => :confirm
+    :signed_off(_) if estimate.percent(standing.estimate) < rusty_percent => :refresh
+    :signed_off(_) | :ready => none
+  }
+}
+
+fn best_for(
+  standing: Standing,
+  open: [Exercise],
+  estimates: Map<Id, Estimate>,
+  last_runs: Map<Id, Date>,
+  today: Date,
+) -> Recommendation? {
+  claim if result is some(best) {
+    open.has(best.exercise) and best.exercise.skills.has(best.focus)
+  }
+
+  purpose = try purpose_for(standing)
+  focus = standing.skill.id
+  candidates = open.filter_map(exercise => {
+    if not exercise.skills.has(focus) { return none }
+    gain = gain_from(standing, exercise.id, today)
+    if purpose is :confirm and gain is :nothing { return none }
+    rest = exercise.skills.filter(skill => skill != focus).map(skill => estimates[skill])
+    others = estimate.chance_all_go_well(rest, exercise.traffic)
+    Recommendation { exercise, focus, purpose, gain, others, last_run: last_runs.get(exercise.id) }
+  })
+
+  candidates.min_by(candidate => candidate.preference())
+}
+
+// Lower is better. A confirmation has to count toward the sign-off. Beyond that, the likelier the
+// other skills are to go well, the more surely the result is down to this one.
+fn Recommendation.preference(self) -> (Int, Int, Int, Int) {
+  last_run = @last_run?.day_number() else Int.min_value()
+  if @purpose is :confirm {
+    (Int(@gain), -@others, -Int(@exercise.traffic), last_run)
+  } else {
+    (0, -@others, Int(@exercise.traffic), last_run)
+  }
+}
+
+fn gain_from(standing: Standing, exercise: Id, today: Date) -> Gain {
+  if standing.stage is :signed_off(_) or standing.counted.size >= standing.required {
+    return :not_needed
+  }
+
+  if would_count(standing, exercise, today) { return :today }
+  if today.plus_days(1) is some(tomorrow) and would_count(standing, exercise, tomorrow) {
+    return :another_day
+  }
+
+  :nothing
+}
+
+fn would_count(standing: Standing, exercise: Id, date: Date) -> Bool {
+  imagined = standing.successes + [Success { session: 0, exercise, date }]
+  successes.counted(imagined, standing.required).size > standing.counted.size
+}
+
+fn last_runs_in(record: Record) -> Map<Id, Date> {
+  var last_runs = Map<Id, Date>()
+  for session in record.sessions {
+    edit last = last_runs.get_or_insert(session.exercise, session.date)
+    if session.date > last { last = session.date }
+  }
+
+  last_runs
+}

@@ -1,0 +1,107 @@
+import ./catalog { Skill, Traffic }
+import ./estimate { Mark }
+import ./marking { Sheet }
+import ./record { Entry }
+import ./samples { DayNumber, Drill, Run, day, record_of, small_school }
+
+fn advice_for(record: Record, on: Int) -> List<Text> {
+  recommend(small_school(), record, day(on))
+    .map(each => "{each.purpose} {each.focus}: {each.exercise.id}")
+}
+
+fn sign_off_all_ready(catalog: Catalog, edit record: Record, today: Date) {
+  for skill in catalog.skills {
+    record.sign_off(catalog, skill, "Ruiz", today) catch _ {}
+  }
+}
+
+test "a new trainee starts with one skill at a time, and nothing that's locked" {
+  expect advice_for(Record.new(), 1) == ["introduce a: a", "introduce b: b"]
+}
+
+test "after a mixed failure, the weaker skill is isolated first" {
+  record = record_of([(:a, 1, :pass), (:ab, 2, :fail)])
+  expect advice_for(record, 2) == ["isolate b: b", "isolate a: a"]
+}
+
+test "progress is confirmed on another exercise and another day" {
+  record = record_of([(:a, 1, :pass)])
+  expect advice_for(record, 1) == ["introduce b: b", "confirm a: ab"]
+  expect advice_for(record, 2) == ["confirm a: ab", "introduce b: b"]
+}
+
+test "a sign-off opens exercises, and being ready doesn't" {
+  var record = record_of([(:a, 1, :pass), (:ab, 2, :pass)])
+  expect advice_for(record, 3) == ["confirm b: b"]
+  sign_off_all_ready(small_school(), edit record, day(3))
+  expect advice_for(record, 3) == ["confirm b: b", "introduce c: ac"]
+  expect advice_for(record, 200) == ["refresh a: a", "confirm b: b", "introduce c: ac"]
+}
+
+test "a weak skill is never passed over while an open exercise tests it" (runs: List<Run>) {
+  var record = Record.new()
+  for run in runs { run.enter_in(edit record) }
+  weak = progress.standings(small_school(), record, day(6)).filter(standing => {
+    standing.skill.id != "c" and standing.stage is :in_doubt and standing.estimate < 850_000
+  })
+
+  weakest = weak.min_by(standing => standing.estimate) else return
+  first = recommend(small_school(), record, day(6))[0]
+  expect (first.purpose, record.estimate_on(first.focus, day(6))) == (:isolate, weakest.estimate)
+}
+
+// A trainee runs the recommended exercise each day, and fails those that test the weak skill. The
+// instructor gives only the overall result, and signs off whatever is put forward.
+fn follow_advice(catalog: Catalog, days: Int, weak_skill: Str = "") -> Record {
+  var record = Record.new()
+  for number in 1..=days {
+    next = recommend(catalog, record, day(number)).first() else break
+    result: Mark = if next.exercise.skills.any(skill => skill == weak_skill) {
+      :fail
+    } else {
+      :pass
+    }
+
+    record.enter(next.exercise, Entry {
+      date: day(number),
+      traffic: next.exercise.traffic,
+      sheet: Sheet { result },
+    })
+
+    sign_off_all_ready(catalog, edit record, day(number))
+  }
+
+  record
+}
+
+const example: [u8] = embed "../example/catalog.json"
+
+test "a hidden weakness is found from overall results alone" {
+  school = catalog.parse(example.utf8_lossy())
+  weak = school.skills[each(0..6)].id
+  record = follow_advice(school, 30, weak)
+  expect recommend(school, record, day(30))[0].focus == weak
+  expect school.skills.min_by(skill => record.estimate_on(skill.id, day(30)))?.id == weak
+}
+
+type Topic = p | q | r | s
+data Outline { first: Topic, second: Topic, after: Topic?, traffic: Traffic }
+
+fn id_of(text: Str) -> Id { Id.of(text) else panic("the tests use plain names") }
+
+test "in any catalog, a trainee who always passes gets every skill that isn't a dead end" (
+  outlines: List<Outline>,
+  needs_two: Bool,
+) {
+  skills = Topic.all.map(topic => Skill { id: id_of(topic.name), title: "Skill", successes: none })
+  exercises = List.filled_by(outlines.size, at => {
+    Outline { first, second, after, traffic } = outlines[at]
+    tested = Set.of([id_of(first.name), id_of(second.name)]).keys()
+    prerequisites: List<Id> = if after is some(topic) { [id_of(topic.name)] } else { [] }
+    Exercise { id: id_of("E{at}"), title: "Drill", traffic, skills: tested, prerequisites }
+  })
+
+  school = Catalog { successes: if needs_two { 2 } else { 1 }, skills, exercises }
+  record = follow_advice(school, 20)
+  expect skills.filter(skill => not record.sign_offs.has(skill.id)) == school.dead_ends()
+}
