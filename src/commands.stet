@@ -1,11 +1,13 @@
 // Each command reads the school's folder, asks the rules, and returns the text to print.
 import cli
 import time { Date }
-import ./catalog { Traffic }
+import ./advice
+import ./catalog { Catalog, Traffic }
 import ./estimate { Mark }
 import ./marking { Sheet }
 import ./names { Id, Line }
 import ./progress
+import ./reasons
 import ./record { Entry, Record }
 import ./report
 import ./school
@@ -78,8 +80,15 @@ pub fn record_session(
       fail Refused { message: report.invalid_sheet(invalid, exercise) }
     }
 
-    report.entered(exercise, before, record, today)
+    "{report.entered(exercise, before, record, today)}\n{next_steps(catalog, record, today)}"
   })
+}
+
+pub fn next(folder: Path, today: Date, trainee: Id) -> Text {
+  catalog = school.read_catalog(folder)
+  record = school.read_record(folder, trainee)
+  refuse_if_later(record, today)
+  next_steps(catalog, record, today)
 }
 
 pub fn status(folder: Path, today: Date, trainee: Id) -> Text {
@@ -114,6 +123,22 @@ pub fn withdraw(folder: Path, trainee: Id, skill: Id) -> Text {
 
 pub fn history(folder: Path, trainee: Id) -> Text {
   report.history(school.read_record(folder, trainee))
+}
+
+pub fn remove(folder: Path, trainee: Id, number: Int) -> Text {
+  school.change_record(folder, trainee, (edit record) => {
+    removed = record.remove(number) catch e {
+      fail Refused { message: report.cannot_remove(e, number) }
+    }
+
+    "Removed {report.session_heading(removed)}\n"
+  })
+}
+
+fn next_steps(catalog: Catalog, record: Record, today: Date) -> Text {
+  standings = progress.standings(catalog, record, today)
+  exercise = reasons.next_exercise(advice.recommend(catalog, record, today), standings)
+  "{exercise}\n{report.ready_list(standings)}"
 }
 
 // A record from the future means that a clock or a date was wrong, so no estimate can be trusted.

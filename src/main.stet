@@ -24,6 +24,8 @@ type Command =
   | enroll(trainee: Id)
   // enter a session, whose result is pass, prompted or fail
   | record(trainee: Id, exercise: Id, result: Mark, SessionOptions)
+  // recommend an exercise, and list the skills that are ready for sign-off
+  | next(trainee: Id)
   // show each skill's estimate and successes
   | status(trainee: Id)
   // sign off a skill that's ready
@@ -32,6 +34,8 @@ type Command =
   | withdraw(trainee: Id, skill: Id)
   // list the sessions
   | history(trainee: Id)
+  // take out a session that was entered by mistake, by its number
+  | remove(trainee: Id, session: Int)
 
 Options is cli.Cli {
   school as "--school FOLDER", today as "--today DATE", command as "COMMAND"
@@ -45,10 +49,12 @@ fn run(options: Options) -> Text {
     :enroll(trainee) => commands.enroll(folder, trainee)
     :record(trainee, exercise, result, session) =>
       commands.record_session(folder, today, trainee, exercise, result, session)
+    :next(trainee) => commands.next(folder, today, trainee)
     :status(trainee) => commands.status(folder, today, trainee)
     :sign_off(trainee, skill, signer) => commands.sign_off(folder, today, trainee, skill, signer.by)
     :withdraw(trainee, skill) => commands.withdraw(folder, trainee, skill)
     :history(trainee) => commands.history(folder, trainee)
+    :remove(trainee, session) => commands.remove(folder, trainee, session)
   }
 }
 

@@ -58,6 +58,15 @@ test "sessions are saved, and the history lists them by date" with scenarios {
         scanning     fail (shared)  30%  ->  23%
         vectoring    fail (shared)  30%  ->  23%
 
+      Next: B2, Quiet overflights (light traffic), to isolate scanning
+        scanning is at 23%: it may be what went wrong in B4 on 2027-01-05.
+        Of the open exercises that test it, B2 has the least else to go wrong: phraseology (68%).
+        An unprompted pass would be success 1 of 3.
+      Or: B3, Headings to the localizer (light traffic), to isolate vectoring
+      Or: B1, Radio drill (light traffic), to confirm phraseology
+
+      Ready for sign-off: none
+
       """
     expect output(
       "record ann B2 pass --untested scanning --traffic heavy --date 2027-01-04 --today 2027-01-05"
@@ -66,6 +75,7 @@ test "sessions are saved, and the history lists them by date" with scenarios {
         phraseology  pass         68%  ->  94%
         scanning     no evidence  23%
 
+      {output("next ann --today 2027-01-05")}
       """
     expect output("history ann") == """
       session 2: B2 on 2027-01-04, heavy traffic
@@ -113,6 +123,23 @@ test "status shows each skill, and the evidence for those that are ready" with s
   })
 }
 
+test "next gives the exercise with its reasons, and the skills that are ready" with scenarios {
+  in_example_school(() => {
+    first_two_days()
+    expect output("next ann --today 2027-01-06") == """
+      Next: B3, Headings to the localizer (light traffic), to isolate vectoring
+        vectoring is at 23%: it may be what went wrong in B4 on 2027-01-04.
+        Of the open exercises that test it, B3 has the least else to go wrong: phraseology (93%).
+        An unprompted pass would be success 1 of 3.
+      Or: B4, Morning departures (moderate traffic), to confirm scanning
+
+      Ready for sign-off:
+        phraseology (93%): passed B4 on 2027-01-04, B2 on 2027-01-05
+
+      """
+  })
+}
+
 test "only a skill that's ready can be signed off, and that can be withdrawn" with scenarios {
   in_example_school(() => {
     first_two_days()
@@ -144,6 +171,29 @@ test "an exercise that was run too early is recorded with a note" with scenarios
   in_example_school(() => {
     expect output("record ann C1 pass --today 2027-01-05")
       .contains("Note: C1 has prerequisites that aren't signed off: scanning, vectoring\n")
+  })
+}
+
+test "a session that was entered by mistake can be removed" with scenarios {
+  in_example_school(() => {
+    first_two_days()
+    _ = output("sign-off ann phraseology --by Ruiz --today 2027-01-05")
+    before = output("status ann --today 2027-01-05")
+    _ = output("record ann B4 fail --today 2072-01-05")
+    expect_error(
+      "next ann --today 2027-01-05",
+      1,
+      "session 4 is dated 2072-01-05, but today is 2027-01-05",
+    )
+    expect output("remove ann 4") == "Removed session 4: B4 on 2072-01-05, moderate traffic\n"
+    expect output("status ann --today 2027-01-05") == before
+    expect output("record ann B4 fail --today 2027-01-05").starts_with("Recorded session 5")
+    expect_error("remove ann 4", 1, "there's no session 4")
+    expect_error(
+      "remove ann 1",
+      1,
+      "the sign-off of phraseology rests on session 1; withdraw it first",
+    )
   })
 }
 
@@ -185,6 +235,7 @@ table Change  | arguments: Str {
   record_pass | "record ann B3 pass --today 2027-01-05"
   record_fail | "record ann B4 fail --today 2027-01-05"
   sign_off    | "sign-off ann phraseology --by Ruiz --today 2027-01-05"
+  remove      | "remove ann 1"
 }
 
 const reads: List<Text> = ["history ann", "status ann --today 2027-01-05", "history bob"]

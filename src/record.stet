@@ -104,6 +104,33 @@ pub fn Record.enter(edit self, exercise: Exercise, entry: Entry) {
   for skill, _ in findings { @update_estimate(skill) }
 }
 
+pub type CannotRemove = no_such_session | signed_off(skill: Text)
+
+// Takes out a session that was entered by mistake. Its number isn't used again.
+pub fn Record.remove(edit self, number: Int) -> Session {
+  claim if fails { identical(self, old self) }
+  claim if succeeds {
+    every skill: Text {
+      result.findings.has(skill) or @estimates.get(skill) == (old @estimates).get(skill)
+    }
+  }
+
+  // A sign-off never loses its evidence.
+  claim if succeeds {
+    every _, sign_off in @sign_offs { not sign_off.sessions.has(result.number) }
+  }
+
+  at = @sessions.find_where(session => session.number == number)
+    else fail CannotRemove.no_such_session
+  for skill, sign_off in @sign_offs {
+    if sign_off.sessions.has(number) { fail CannotRemove.signed_off(skill) }
+  }
+
+  removed = @sessions.remove(at)
+  for skill, _ in removed.findings { @update_estimate(skill) }
+  removed
+}
+
 pub data NotReady {}
 
 pub fn Record.sign_off(edit self, catalog: Catalog, skill: Skill, instructor: Line, today: Date) {

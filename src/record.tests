@@ -1,4 +1,4 @@
-import ./samples { Run, day, record_of }
+import ./samples { Run, day, record_of, small_school }
 
 fn percents(record: Record, on: Int) -> List<Int> {
   ["a", "b", "c"].map(skill => estimate.percent(record.estimate_on(skill, day(on))))
@@ -45,4 +45,22 @@ test "a skill rises only with a pass, and never falls with one" (runs: List<Run>
   }
 
   expect json.decode_saved<Record>(json.encode(record)) == record
+}
+
+test "removing the newest session undoes it" (runs: List<Run>, mistake: Run) {
+  var record = Record.new()
+  for run in runs { run.enter_in(edit record) }
+  before = copy record
+  mistake.enter_in(edit record)
+  if record.last_number > before.last_number { _ = record.remove(record.last_number) }
+  expect (record.sessions, record.estimates) == (before.sessions, before.estimates)
+}
+
+test "a session stays while a sign-off rests on it" {
+  var record = record_of([(:a, 1, :pass), (:b, 1, :fail), (:ab, 2, :pass)])
+  record.sign_off(small_school(), small_school().skills[0], "Ruiz", day(2))
+  expect record.remove(each(1, 3)) fails :signed_off("a")
+  expect record.remove(2).exercise == "b"
+  expect percents(record, 2) == [90, 68, 30]
+  expect record.remove(2) fails :no_such_session
 }

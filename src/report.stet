@@ -6,7 +6,7 @@ import ./estimate { Estimate }
 import ./marking { Finding, InvalidSheet }
 import ./names { Id }
 import ./progress { Standing }
-import ./record { Record, Session }
+import ./record { CannotRemove, Record, Session }
 
 pub fn catalog_check(catalog: Catalog) -> Text {
   skills = catalog.skills.size.with_noun("skill")
@@ -25,6 +25,13 @@ pub fn invalid_sheet(invalid: InvalidSheet, exercise: Exercise) -> Text {
       "{exercise.id} doesn't test {skill}; it tests {exercise.skills.join(", ")}"
     :marked_twice(skill) => "{skill} has two marks"
     :nothing_tested => "no skill was tested, so there's nothing to record"
+  }
+}
+
+pub fn cannot_remove(reason: CannotRemove, number: Int) -> Text {
+  match reason {
+    :no_such_session => "there's no session {number}"
+    :signed_off(skill) => "the sign-off of {skill} rests on session {number}; withdraw it first"
   }
 }
 
@@ -73,7 +80,7 @@ pub fn stage_text(standing: Standing) -> Text {
   }
 }
 
-fn ready_list(standings: [Standing]) -> Text {
+pub fn ready_list(standings: [Standing]) -> Text {
   ready = standings.filter(standing => standing.stage is :ready)
   if ready.is_empty() { return "Ready for sign-off: none\n" }
   var text = "Ready for sign-off:\n"
@@ -106,7 +113,7 @@ pub fn history(record: Record) -> Text {
   text
 }
 
-fn session_heading(session: Session) -> Text {
+pub fn session_heading(session: Session) -> Text {
   by = if session.instructor is some(name) { ", marked by {name}" } else { "" }
   "session {session.number}: {session.exercise} on {session.date}, {session.traffic} traffic{by}"
 }
@@ -115,7 +122,7 @@ fn finding_text(finding: Finding) -> Text {
   if finding.others is none { "{finding.mark}" } else { "{finding.mark} (shared)" }
 }
 
-fn percent(chance: Estimate) -> Text { "{estimate.percent(chance)}%" }
+pub fn percent(chance: Estimate) -> Text { "{estimate.percent(chance)}%" }
 
 fn row(cells: [Str]) -> List<Text> { cells.map(cell => "{cell}") }
 
