@@ -230,6 +230,28 @@ test "a record is never overwritten, even if it's damaged" with scenarios {
   })
 }
 
+test "estimates follow the sessions, even if the file was edited by hand" with scenarios {
+  in_example_school(() => {
+    _ = output("record ann B1 pass --today 2027-01-05")
+    saved = read_file("trainees/ann.json") else ""
+    expect saved.contains(`"millionths": 553981`)
+    write_file("trainees/ann.json", saved.replace(`"pass"`, `"fail"`))
+    expect output("status ann --today 2027-01-05").contains("phraseology        3%")
+  })
+}
+
+test "editing the catalog doesn't give a skill credit for an earlier session" with scenarios {
+  in_example_school(() => {
+    _ = output("record ann B1 pass --today 2027-01-05")
+    before = output("status ann --today 2027-01-05")
+    write_file(
+      "catalog.json",
+      example.replace(`"skills": ["phraseology"]`, `"skills": ["handoff"]`),
+    )
+    expect output("status ann --today 2027-01-05") == before
+  })
+}
+
 table Change  | arguments: Str {
   enroll      | "enroll bob"
   record_pass | "record ann B3 pass --today 2027-01-05"

@@ -116,6 +116,7 @@ pub fn Record.remove(edit self, number: Int) -> Session {
   }
 
   // A sign-off never loses its evidence.
+  claim identical(@sign_offs, old @sign_offs)
   claim if succeeds {
     every _, sign_off in @sign_offs { not sign_off.sessions.has(result.number) }
   }
@@ -150,6 +151,14 @@ pub fn Record.sign_off(edit self, catalog: Catalog, skill: Skill, instructor: Li
 
 // Returns the sign-off that it took back, if there was one.
 pub fn Record.withdraw(edit self, skill: Str) -> SignOff? { @sign_offs.swap_remove(skill) }
+
+// The sessions have the last word, in case the file was edited or the model has been retuned.
+pub fn Record.rebuild_estimates(edit self) {
+  var tested = Set<Text>()
+  for session in @sessions { tested.extend(session.findings.keys()) }
+  @estimates.clear()
+  for skill in tested { @update_estimate(skill) }
+}
 
 fn Record.update_estimate(edit self, skill: Str) {
   if replay(@history(skill)) is some(saved) {

@@ -44,7 +44,9 @@ test "a skill rises only with a pass, and never falls with one" (runs: List<Run>
     }
   }
 
-  expect json.decode_saved<Record>(json.encode(record)) == record
+  var reread = json.decode_saved<Record>(json.encode(record))
+  reread.rebuild_estimates()
+  expect reread == record
 }
 
 test "removing the newest session undoes it" (runs: List<Run>, mistake: Run) {

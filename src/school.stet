@@ -62,7 +62,10 @@ fn record_path(folder: Path, trainee: Id) -> Path { "{folder}/trainees/{trainee}
 fn encode(record: Record) -> Text { json.pretty(json.encode(record)) + "\n" }
 
 fn decode(trainee: Id, saved: [u8]) -> Record {
-  json.decode_saved<Record>(saved) catch e {
+  var record = json.decode_saved<Record>(saved) catch e {
     fail UnreadableFile { message: "trainees/{trainee}.json is damaged: {e}" }
   }
+
+  record.rebuild_estimates()
+  record
 }
