@@ -23,3 +23,26 @@
 5. Only an instructor signs a skill off, and only when it has been put forward.
 6. Marks that were accepted are never lost, even in a crash or when two instructors enter them at
    once, and a command that's refused changes nothing.
+
+## Other rules that a user would notice
+- A session keeps the skills and the traffic that it had when it was entered. Editing the catalog
+  doesn't rewrite it, but an exercise that's given a new id counts as a different exercise.
+- A skill's share of the blame is fixed when the session is entered, from what was known on that
+  session's day. Entering or removing another session doesn't share it out again, since that would
+  move skills which the other session didn't test.
+- Sessions count in the order of their dates, and within a day in the order they were entered.
+- Today is the machine's local date. A session can't be dated after it. If a record already has such a
+  session, `record`, `next`, `status` and `sign-off` refuse until it's removed or its day comes.
+- A poor result counts as explained if any skill is marked `--fail`, or if the result is `prompted`
+  and any skill is marked `--prompted`. The unmarked skills then get no mark at all.
+- A skill's own mark stands even if it disagrees with the exercise's result.
+- A confirmation that couldn't count until another day is recommended last, and says so. One that
+  could never count isn't recommended.
+- A sign-off lasts until it's withdrawn, however the estimate falls. Withdrawing one closes the
+  exercises that need it, and leaves the other sign-offs alone.
+- An estimate under 30% doesn't fade. Percentages are rounded down.
+- Saved estimates are worked out again from the sessions whenever a record is read.
+- `check` only warns of a skill that could never be signed off. Any other mistake in the catalog,
+  even an unknown field, stops every command that reads it.
+- Ids are case-sensitive, and have only letters, digits and `- _ .`, starting with a letter or digit.
+- There are no accounts. `--by` is taken on trust, and the folder's permissions decide who may write.
