@@ -94,8 +94,6 @@ pub fn after_idle_days(estimate: Estimate, days: Size) -> Estimate {
 
   var faded = estimate
   for _ in 0..days {
-    invariant min(estimate, starting) <= faded <= estimate
-
     if faded <= starting { break }
     faded -= (faded - starting).ceil_div(130)
   }

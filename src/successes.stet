@@ -21,6 +21,7 @@ pub fn counted(successes: [Success], required: Int) -> List<Success> {
 
   var chosen = List<Success>(), seen = Set<Text>()
   for success in successes {
+    // Each exercise that joins leaves the choice independent.
     invariant are_independent(chosen)
     invariant every each in chosen { successes.has(each) }
 
