@@ -1,4 +1,5 @@
 import ./estimate { Mark }
+import ./model { Model, most_that_count }
 import ./samples { DayNumber, Drill, Run, day, record_of, small_school }
 
 fn stage_of_a(runs: [(Drill, DayNumber, Mark)], on: Int = 6) -> Stage {
@@ -24,19 +25,72 @@ test "time without practice holds a skill back" {
   expect stage_of_a([(:a, 1, :pass), (:ab, 2, :pass)], on: each(30, 2_000_000)) == :not_secure
 }
 
-// This reads the runs as they were given, and none of the record's findings.
-test "a skill is put forward exactly when a plain model says so" (runs: List<Run>) {
-  var record = Record.new(), passes = List<Run>()
-  for run in runs {
-    run.enter_in(edit record)
-    is_pass = run.marks[0] is :passed or (run.marks[0] is :unmarked and run.result is :pass)
-    if run.drill is not :b and is_pass { passes.push(run) }
+test "a skill's own number of successes replaces the school's" {
+  var school = small_school()
+  record = record_of([(:a, 1, :pass), (:ab, 2, :pass), (:ab_heavy, 3, :pass)])
+  school.successes = each(1, 9)
+  school.skills[0].successes = 3
+  expect standings(school, record, day(3))[0].stage == :ready
+  school.skills[0].successes = 4
+  expect standings(school, record, day(3))[0].stage == :short
+}
+
+// Plain passes have a case of their own, so that skills often become ready.
+type Step = run(Run) | pass(Drill, DayNumber) | remove(position: u8)
+type Needed = Int where 1 <= it <= 4
+type Today = Int where 6 <= it <= 40
+
+fn Step.take_in(self, edit record: Record, edit model: Model) {
+  run = match self {
+    :run(given) => given
+    :pass(drill, number) => Run { drill, day: number, result: :pass }
+    :remove(position) => {
+      if model.marks.is_empty() { return }
+      number = model.marks[Int(position) % model.marks.size].session
+      _ = record.remove(number)
+      model.marks.retain(given => given.session != number)
+      return
+    }
   }
 
-  has_two =
-    passes.any(one => passes.any(other => one.drill != other.drill and one.day != other.day))
-  found = standings(small_school(), record, day(6))[0]
-  expect (found.counted.size == 2) == has_two
-  expect (found.stage is :ready)
-    == (has_two and found.estimate >= 850_000 and found.latest?.finding.mark == :pass)
+  run.enter_in(edit record)
+  model.enter(run)
+}
+
+fn expect_agreement(school: Catalog, record: Record, model: Model, today: Int) {
+  for found in standings(school, record, day(today)) {
+    id = found.skill.id
+    required = found.skill.successes else school.successes
+    expect found.estimate == model.estimate(id, today)
+    expect found.latest?.session == model.latest(id)?.session
+    expect found.counted.size == min(most_that_count(model.passes(id)), required)
+    expect "{found.stage}" == model.stage(id, required, today)
+  }
+}
+
+test "every skill stands where a plain model says" (
+  steps: List<Step>,
+  usual: Needed,
+  for_a: Needed?,
+  today: Today,
+) {
+  var school = small_school(), record = Record.new(), model = Model {}
+  school.successes = usual
+  school.skills[0].successes = for_a
+  for step in steps {
+    step.take_in(edit record, edit model)
+    expect_agreement(school, record, model, today)
+  }
+}
+
+// Generated steps seldom land this near the threshold.
+test "a skill stays ready until the very day that it fades under 85%" {
+  var school = small_school(), record = Record.new(), model = Model {}
+  school.successes = each(1, 2, 3, 4)
+  for at, drill in [Drill.a, :ab, :ab_heavy, :ac] {
+    Step.pass(drill, at + 1).take_in(edit record, edit model)
+  }
+
+  for today in 4..40 { expect_agreement(school, record, model, today) }
+  expect [25, 26].map(on => standings(school, record, day(on))[0].stage) == [:ready, :not_secure]
 }

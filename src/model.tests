@@ -1,0 +1,111 @@
+// A slow, plain trainee, written from README.md and NOTES.md. It reads the runs as the instructor
+// gave them, counts days one at a time, and calls none of the code that it checks.
+import ./catalog { Traffic }
+import ./estimate { Mark }
+import ./samples { Drill, Run }
+
+// One skill's mark. `others` is the chance that the rest of those who share it went well.
+pub data ModelMark { session: Int, drill: Drill, day: Int, skill: Text, mark: Mark, others: Int }
+
+pub data Model {
+  marks: List<ModelMark> = [],  // in the order they were entered
+  entered: Int = 0,
+}
+
+const million = 1_000_000
+
+// How many times in 100 a skill goes well, with mastery and without.
+table rates(traffic: Traffic) -> (Int, Int) {
+  :light    => (95, 40)
+  :moderate => (85, 20)
+  :heavy    => (75, 10)
+}
+
+pub fn Model.enter(edit self, run: Run) {
+  exercise = run.drill.exercise()
+  own = run.marks[..exercise.skills.size]
+  if own.all(mark => mark is :untested) { return }
+  is_explained = own.has(:failed) or (run.result is :prompted and own.has(:prompted))
+  (with_mastery, without) = rates(exercise.traffic)
+  before = exercise.skills.map(skill => @estimate(skill, run.day))
+
+  @entered += 1
+  for at, skill in exercise.skills {
+    var others = million
+    mark: Mark = match own[at] {
+      :untested => continue
+      :passed => :pass
+      :prompted => :prompted
+      :failed => :fail
+      :unmarked if run.result is :pass => :pass
+      :unmarked if is_explained => continue
+      :unmarked => {
+        for other, chance in before {
+          if other == at or own[other] is not :unmarked { continue }
+          others = others * ((chance * with_mastery + (million - chance) * without) / 100) / million
+        }
+
+        run.result
+      }
+    }
+
+    @marks.push(ModelMark {
+      session: @entered,
+      drill: run.drill,
+      day: run.day,
+      skill,
+      mark,
+      others,
+    })
+  }
+}
+
+// In millionths, at the end of the day.
+pub fn Model.estimate(self, skill: Str, today: Int) -> Int {
+  var chance = 300_000
+  for day in 1..=today {
+    if chance > 300_000 { chance = 300_000 + (chance - 300_000) * 129 / 130 }
+    for given in @marks {
+      if given.skill == skill and given.day == day { chance = given.revise(chance) }
+    }
+  }
+
+  chance
+}
+
+fn ModelMark.revise(self, chance: Int) -> Int {
+  (with_mastery, without) = rates(@drill.exercise().traffic)
+  passed = bayes(chance, with_mastery, without)
+  failed = bayes(chance, million - @others * with_mastery / 100, million - @others * without / 100)
+  match @mark {
+    :pass => min(passed + (million - passed) / 10, 950_000)
+    :prompted => (chance + failed) / 2
+    :fail => failed
+  }
+}
+
+fn bayes(chance: Int, if_mastered: Int, if_not: Int) -> Int {
+  million * chance * if_mastered / (chance * if_mastered + (million - chance) * if_not)
+}
+
+pub fn Model.latest(self, skill: Str) -> ModelMark? {
+  @marks.filter(given => given.skill == skill).max_by(given => (given.day, given.session))
+}
+
+pub fn Model.passes(self, skill: Str) -> List<ModelMark> {
+  @marks.filter(given => given.skill == skill and given.mark is :pass)
+}
+
+// Tries both taking and leaving each pass.
+pub fn most_that_count(passes: [ModelMark]) -> Int {
+  first = passes.first() else return 0
+  unrelated = passes.filter(each => each.drill != first.drill and each.day != first.day)
+  max(1 + most_that_count(unrelated), most_that_count(passes[1..]))
+}
+
+pub fn Model.stage(self, skill: Str, required: Int, today: Int) -> Str {
+  latest = @latest(skill) else return "not_tested"
+  if latest.mark is not :pass { return "in_doubt" }
+  if most_that_count(@passes(skill)) < required { return "short" }
+  if @estimate(skill, today) < 850_000 { "not_secure" } else { "ready" }
+}
