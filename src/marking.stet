@@ -21,9 +21,26 @@ pub Finding is Json
 
 pub type InvalidSheet = not_in_exercise(Id) | marked_twice(Id) | nothing_tested
 
+// It names only the exercise's skills, each at most once, and leaves something that was tested.
+pub spec fn fits(sheet: Sheet, exercise: Exercise) -> Bool {
+  named = sheet.passed + sheet.prompted + sheet.failed + sheet.untested
+  (every skill in named { exercise.skills.has(skill) })
+    and named.all_distinct(skill => skill)
+    and any skill in exercise.skills { not sheet.untested.has(skill) }
+}
+
 pub fn Sheet.validate(self, exercise: Exercise) {
+  claim succeeds == fits(self, exercise)
+
   var seen = Set<Text>()
-  for skill in @passed + @prompted + @failed + @untested {
+  named = @passed + @prompted + @failed + @untested
+  for at, skill in named {
+    invariant every id: Text {
+      seen.has(id) == any earlier in named[..at] { earlier == id }
+    }
+
+    invariant named[..at].all_distinct(id => id)
+
     if not exercise.skills.has(skill) { fail InvalidSheet.not_in_exercise(skill) }
     if not seen.add(skill) { fail InvalidSheet.marked_twice(skill) }
   }
@@ -43,6 +60,26 @@ pub spec fn went_well_unprompted(skill: Str, sheet: Sheet) -> Bool {
     and every id in sheet.failed { id != skill }
 }
 
+// The mark that the instructor gave a tested skill, by name or with the whole exercise.
+pub spec fn mark_given(skill: Str, sheet: Sheet) -> Mark? {
+  if any id in sheet.failed { id == skill } { return :fail }
+  if any id in sheet.prompted { id == skill } { return :prompted }
+  if any id in sheet.passed { id == skill } { return :pass }
+  match sheet.result {
+    :pass => :pass
+    :prompted => if sheet.failed.size + sheet.prompted.size == 0 { :prompted } else { none }
+    :fail => if sheet.failed.size == 0 { :fail } else { none }
+  }
+}
+
+// Every mark that was given is there, and there are no others.
+pub spec fn has_the_marks(findings: Map<Text, Finding>, exercise: Exercise, sheet: Sheet) -> Bool {
+  every skill: Text {
+    findings.get(skill)?.mark
+      == if was_tested(skill, exercise, sheet) { mark_given(skill, sheet) } else { none }
+  }
+}
+
 // `estimate_of` gives a skill's estimate before the session, which decides its share of any blame.
 pub fn Sheet.findings(
   self,
@@ -55,11 +92,18 @@ pub fn Sheet.findings(
       and (finding.mark is :pass) == went_well_unprompted(skill, self)
   }
 
+  claim has_the_marks(result, exercise, self)
+
   tested = exercise.skills.filter(skill => not @untested.has(skill))
   unmarked = tested.filter(skill => @own_mark(skill) is none)
   before = unmarked.map(skill => (skill, estimate_of(skill)))
   var findings = Map<Text, Finding>()
-  for skill in tested {
+  for at, skill in tested {
+    invariant every id: Text {
+      findings.get(id)?.mark
+        == if any done in tested[..at] { done == id } { mark_given(id, self) } else { none }
+    }
+
     if @own_mark(skill) is some(mark) {
       findings[skill] = Finding { mark }
     } else if @result is :pass {

@@ -37,6 +37,14 @@ pub type Record {
   claim every method except [sign_off] {
     every skill, _ in @sign_offs { (old @sign_offs).has(skill) }
   }
+  // Nothing else loses or changes a session, or a sign-off.
+  claim every method except [remove] {
+    (old @sessions).size <= @sessions.size
+      and identical(@sessions[..(old @sessions).size], old @sessions)
+  }
+  claim every method except [withdraw] {
+    every skill, sign_off in old @sign_offs { @sign_offs.get(skill) == sign_off }
+  }
 
 pub Record is Json { is_saved = true }
 
@@ -64,7 +72,9 @@ pub fn Record.estimate_on(self, skill: Str, date: Date) -> Estimate {
 
 // Adds the session, and updates the estimates of the skills that it tested.
 pub fn Record.enter(edit self, exercise: Exercise, entry: Entry) {
+  claim succeeds == marking.fits(entry.sheet, exercise)
   claim if fails { identical(self, old self) }
+  claim identical(@sign_offs, old @sign_offs)
   claim if succeeds {
     @sessions.size == (old @sessions).size + 1
       and identical(@sessions[..@sessions.size - 1], old @sessions)
@@ -73,6 +83,9 @@ pub fn Record.enter(edit self, exercise: Exercise, entry: Entry) {
   claim if succeeds and @sessions.last() is some(added) {
     added.date == entry.date
       and added.exercise == exercise.id
+      and added.traffic == entry.traffic
+      and added.instructor == entry.instructor
+      and marking.has_the_marks(added.findings, exercise, entry.sheet)
       and every skill, finding in added.findings {
         marking.was_tested(skill, exercise, entry.sheet)
           and (finding.mark is :pass) == marking.went_well_unprompted(skill, entry.sheet)
@@ -108,7 +121,18 @@ pub type CannotRemove = no_such_session | signed_off(skill: Text)
 
 // Takes out a session that was entered by mistake. Its number isn't used again.
 pub fn Record.remove(edit self, number: Int) -> Session {
+  claim succeeds
+    == ((any session in old @sessions { session.number == number })
+      and every _, sign_off in old @sign_offs { not sign_off.sessions.has(number) })
   claim if fails { identical(self, old self) }
+
+  // It takes out the session that was asked for, and leaves the others as they were, in order.
+  claim if succeeds {
+    result.number == number and any at, session in old @sessions {
+      identical(session, result) and identical(@sessions, (old @sessions).without(at))
+    }
+  }
+
   claim if succeeds {
     every skill: Text {
       result.findings.has(skill) or @estimates.get(skill) == (old @estimates).get(skill)
@@ -150,10 +174,21 @@ pub fn Record.sign_off(edit self, catalog: Catalog, skill: Skill, instructor: Li
 }
 
 // Returns the sign-off that it took back, if there was one.
-pub fn Record.withdraw(edit self, skill: Str) -> SignOff? { @sign_offs.swap_remove(skill) }
+pub fn Record.withdraw(edit self, skill: Str) -> SignOff? {
+  claim result == (old @sign_offs).get(skill) and not @sign_offs.has(skill)
+  claim every other: Text {
+    other == skill or @sign_offs.get(other) == (old @sign_offs).get(other)
+  }
+
+  claim identical(self, Record { ..old self, sign_offs: @sign_offs })
+
+  @sign_offs.swap_remove(skill)
+}
 
 // The sessions have the last word, in case the file was edited or the model has been retuned.
 pub fn Record.rebuild_estimates(edit self) {
+  claim identical(self, Record { ..old self, estimates: @estimates })
+
   var tested = Set<Text>()
   for session in @sessions { tested.extend(session.findings.keys()) }
   @estimates.clear()
