@@ -230,6 +230,28 @@ test "a record is never overwritten, even if it's damaged" with scenarios {
   })
 }
 
+// The first version of the program wrote this.
+const first_saved: [u8] = embed "golden/ann.json"
+
+test "a record from the first version is read, and saved, as it was" with scenarios {
+  in_example_school(() => {
+    write_file("trainees/ann.json", first_saved)
+    expect output("status ann --today 2027-01-05")
+      .contains("phraseology       85%     2 of 2  2027-01-05   signed off by Ruiz on 2027-01-05")
+    _ = output("withdraw ann phraseology")
+    _ = output("sign-off ann phraseology --by Ruiz --today 2027-01-05")
+    expect read_file("trainees/ann.json") == first_saved.utf8()
+  })
+}
+
+test "a new session gets a new number, even if the file's count was set back" with scenarios {
+  in_example_school(() => {
+    write_file("trainees/ann.json", first_saved.replace(`"last_number": 3`, `"last_number": 2`))
+    expect output("record ann B3 fail --today 2027-01-05").starts_with("Recorded session 4")
+    expect output("remove ann 4") == "Removed session 4: B3 on 2027-01-05, light traffic\n"
+  })
+}
+
 test "estimates follow the sessions, even if the file was edited by hand" with scenarios {
   in_example_school(() => {
     _ = output("record ann B1 pass --today 2027-01-05")

@@ -31,8 +31,11 @@ pub type Record {
   pub readonly sessions: List<Session>,  // in the order they were entered
   pub readonly estimates: Map<Text, SavedEstimate>,
   pub readonly sign_offs: Map<Text, SignOff>,
-  last_number: Size,
+  last_number: Int,
 }
+  // A number is never given twice, or `remove` and a sign-off could mean the wrong session.
+  claim every session in @sessions { session.number <= @last_number }
+  claim every method { @last_number >= old @last_number }
   // Nothing else signs a skill off, however good its marks are.
   claim every method except [sign_off] {
     every skill, _ in @sign_offs { (old @sign_offs).has(skill) }
@@ -47,6 +50,41 @@ pub type Record {
   }
 
 pub Record is Json { is_saved = true }
+
+// What the file holds. Someone may have edited it, so it needn't keep a Record's claims.
+data SavedRecord {
+  sessions: List<Session>,
+  estimates: Map<Text, SavedEstimate>,
+  sign_offs: Map<Text, SignOff>,
+  last_number: Int,
+}
+
+spec fn holds_the_same(saved: SavedRecord, record: Record) -> Bool {
+  identical(saved.sessions, record.sessions)
+    and identical(saved.sign_offs, record.sign_offs)
+    and saved.last_number <= record.last_number
+}
+
+pub Record is StandIn {
+  fn stand_in(self) -> SavedRecord {
+    claim holds_the_same(result, self) and result.last_number == @last_number
+
+    SavedRecord {
+      sessions: @sessions,
+      estimates: @estimates,
+      sign_offs: @sign_offs,
+      last_number: @last_number,
+    }
+  }
+
+  fn from_stand_in(take saved: SavedRecord) -> Record? {
+    claim result is some(record) and holds_the_same(old saved, record)
+
+    SavedRecord { sessions, estimates, sign_offs, last_number } = take saved
+    highest = sessions.map(session => session.number).max() else 0
+    Record { sessions, estimates, sign_offs, last_number: max(last_number, highest) }
+  }
+}
 
 // One session, as one skill saw it.
 pub data Observation { session: Int, date: Date, exercise: Id, traffic: Traffic, finding: Finding }
@@ -81,7 +119,8 @@ pub fn Record.enter(edit self, exercise: Exercise, entry: Entry) {
   }
 
   claim if succeeds and @sessions.last() is some(added) {
-    added.date == entry.date
+    added.number > old @last_number
+      and added.date == entry.date
       and added.exercise == exercise.id
       and added.traffic == entry.traffic
       and added.instructor == entry.instructor
