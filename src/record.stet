@@ -48,6 +48,16 @@ pub type Record {
   claim every method except [withdraw] {
     every skill, sign_off in old @sign_offs { @sign_offs.get(skill) == sign_off }
   }
+  // A sign-off never loses its evidence.
+  claim every method {
+    every _, sign_off in @sign_offs {
+      every session in old @sessions {
+        if sign_off.sessions.has(session.number) {
+          any kept in @sessions { identical(kept, session) }
+        }
+      }
+    }
+  }
 
 pub Record is Json { is_saved = true }
 
@@ -178,7 +188,6 @@ pub fn Record.remove(edit self, number: Int) -> Session {
     }
   }
 
-  // A sign-off never loses its evidence.
   claim identical(@sign_offs, old @sign_offs)
   claim if succeeds {
     every _, sign_off in @sign_offs { not sign_off.sessions.has(result.number) }
@@ -205,6 +214,16 @@ pub fn Record.sign_off(edit self, catalog: Catalog, skill: Skill, instructor: Li
   }
 
   claim identical(self, Record { ..old self, sign_offs: @sign_offs })
+
+  // It stores who signed and when, and the numbers of the successes that earned it.
+  claim if succeeds {
+    made = @sign_offs[skill.id]
+    evidence = progress.standing(catalog, old self, skill, today).counted
+    made.instructor == instructor
+      and made.date == today
+      and is_permutation(made.sessions, evidence.map(success => success.session))
+      and progress.earns_sign_off(evidence, skill, catalog, self)
+  }
 
   standing = progress.standing(catalog, self, skill, today)
   if standing.stage is not :ready { fail NotReady {} }

@@ -58,6 +58,19 @@ test "removing the newest session undoes it" (runs: List<Run>, mistake: Run) {
   expect (record.sessions, record.estimates) == (before.sessions, before.estimates)
 }
 
+test "a sign-off stores the successes that count, and no other sessions" {
+  var record = record_of([
+    (:a, 1, :pass),
+    (:ab, 1, :pass),
+    (:b, 2, :pass),
+    (:ab, 2, :prompted),
+    (:a, 3, :pass),
+  ])
+
+  record.sign_off(small_school(), small_school().skills[0], "Ruiz", day(4))
+  expect record.sign_offs["a"] == SignOff { instructor: "Ruiz", date: day(4), sessions: [2, 5] }
+}
+
 test "a session stays while a sign-off rests on it" {
   var record = record_of([(:a, 1, :pass), (:b, 1, :fail), (:ab, 2, :pass)])
   record.sign_off(small_school(), small_school().skills[0], "Ruiz", day(2))
