@@ -87,14 +87,27 @@ fn revised(chance: Chance, if_mastered: Likelihood, if_not: Likelihood) -> Chanc
   mastered * certain / (mastered + (certain - chance) * if_not)
 }
 
+pub spec fn after_nights(estimate: Estimate, nights: Int) -> Estimate {
+  if nights <= 0 { return estimate }
+  before = after_nights(estimate, nights - 1)
+  if before <= starting { before } else { starting + (before - starting) * 129 / 130 }
+}
+
 // What's above the starting estimate loses 1/130 a day, and so halves in 90 days. A weak skill
 // stays where it is, since time away doesn't mend it.
 pub fn after_idle_days(estimate: Estimate, days: Size) -> Estimate {
   claim min(estimate, starting) <= result <= estimate
+  claim result == after_nights(estimate, days)
 
   var faded = estimate
-  for _ in 0..days {
-    if faded <= starting { break }
+  for day in 0..days {
+    invariant faded == after_nights(estimate, day)
+
+    if faded <= starting {
+      prove every later in day..=days { after_nights(estimate, later) == faded }
+      break
+    }
+
     faded -= (faded - starting).ceil_div(130)
   }
 

@@ -262,6 +262,17 @@ test "estimates follow the sessions, even if the file was edited by hand" with s
   })
 }
 
+test "an estimate that's only in the file counts for nothing" with scenarios {
+  in_example_school(() => {
+    write_file("trainees/ann.json", first_saved)
+    before = output("status ann --today 2027-01-05")
+    forged = `"estimates": {"handoff": {"millionths": 950000, "date": "2027-01-05"},`
+    write_file("trainees/ann.json", first_saved.replace(`"estimates": {`, forged))
+    expect read_file("trainees/ann.json") != first_saved.utf8()
+    expect output("status ann --today 2027-01-05") == before
+  })
+}
+
 test "editing the catalog doesn't give a skill credit for an earlier session" with scenarios {
   in_example_school(() => {
     _ = output("record ann B1 pass --today 2027-01-05")

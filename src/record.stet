@@ -8,6 +8,8 @@ import ./marking { Finding, Sheet }
 import ./names { Id, Line }
 import ./progress
 
+part replay, proofs/replay
+
 // It keeps what was tested and in what traffic, so a later edit of the catalog can't rewrite it.
 pub data Session {
   number: Int,
@@ -33,6 +35,10 @@ pub type Record {
   pub readonly sign_offs: Map<Text, SignOff>,
   last_number: Int,
 }
+  // Every estimate is the one that its own skill's marks give, even just after a read.
+  claim every skill: Text {
+    is_up_to_date(@estimates.get(skill), observed(@sessions, skill))
+  }
   // A number is never given twice, or `remove` and a sign-off could mean the wrong session.
   claim every session in @sessions { session.number <= @last_number }
   claim every method { @last_number >= old @last_number }
@@ -59,15 +65,15 @@ pub type Record {
     }
   }
 
-pub Record is Json { is_saved = true }
-
 // What the file holds. Someone may have edited it, so it needn't keep a Record's claims.
-data SavedRecord {
+pub type SavedRecord {
   sessions: List<Session>,
   estimates: Map<Text, SavedEstimate>,
   sign_offs: Map<Text, SignOff>,
   last_number: Int,
 }
+
+pub SavedRecord is Json { is_saved = true }
 
 spec fn holds_the_same(saved: SavedRecord, record: Record) -> Bool {
   identical(saved.sessions, record.sessions)
@@ -75,25 +81,20 @@ spec fn holds_the_same(saved: SavedRecord, record: Record) -> Bool {
     and saved.last_number <= record.last_number
 }
 
-pub Record is StandIn {
-  fn stand_in(self) -> SavedRecord {
-    claim holds_the_same(result, self) and result.last_number == @last_number
+pub fn Record.into_saved(take self) -> SavedRecord {
+  claim holds_the_same(result, old self) and result.last_number == old @last_number
 
-    SavedRecord {
-      sessions: @sessions,
-      estimates: @estimates,
-      sign_offs: @sign_offs,
-      last_number: @last_number,
-    }
-  }
+  Record { sessions, estimates, sign_offs, last_number } = take self
+  SavedRecord { sessions, estimates, sign_offs, last_number }
+}
 
-  fn from_stand_in(take saved: SavedRecord) -> Record? {
-    claim result is some(record) and holds_the_same(old saved, record)
+pub fn Record.from_saved(take saved: SavedRecord) -> Record {
+  claim holds_the_same(old saved, result)
 
-    SavedRecord { sessions, estimates, sign_offs, last_number } = take saved
-    highest = sessions.map(session => session.number).max() else 0
-    Record { sessions, estimates, sign_offs, last_number: max(last_number, highest) }
-  }
+  SavedRecord { sessions, sign_offs, last_number, .. } = take saved
+  estimates = rebuild_estimates(sessions)
+  highest = sessions.map(session => session.number).max() else 0
+  Record { sessions, estimates, sign_offs, last_number: max(last_number, highest) }
 }
 
 // One session, as one skill saw it.
@@ -104,17 +105,26 @@ pub fn Record.new() -> Record {
 }
 
 pub fn Session.observation(self, skill: Str) -> Observation? {
+  claim result?.finding == @findings.get(skill)
+  claim if result is some(seen) { seen.date == @date and seen.traffic == @traffic }
+
   finding = try @findings.get(skill)
   Observation { session: @number, date: @date, exercise: @exercise, traffic: @traffic, finding }
 }
 
-// Oldest first. The sessions of one day are in the order they were entered.
-pub fn Record.history(self, skill: Str) -> List<Observation> {
-  @sessions.filter_map(session => session.observation(skill)).sorted_by(seen => seen.date)
+// So what's proved of an estimate after one command is true of the one that the next command shows.
+pub proof fn reading_keeps_estimates(record: Record, skill: Str) {
+  claim Record.from_saved(record.into_saved()).estimates.get(skill) == record.estimates.get(skill)
 }
+
+// Oldest first. The sessions of one day are in the order they were entered.
+pub fn Record.history(self, skill: Str) -> List<Observation> { history_in(@sessions, skill) }
 
 // The skill's estimate on a day that isn't before its latest session.
 pub fn Record.estimate_on(self, skill: Str, date: Date) -> Estimate {
+  claim result == estimate_by(time.epoch_day(date), observed(@sessions, skill))
+
+  proof only_fades(@estimates.get(skill), observed(@sessions, skill), time.epoch_day(date))
   faded(@estimates.get(skill), date)
 }
 
@@ -163,7 +173,7 @@ pub fn Record.enter(edit self, exercise: Exercise, entry: Entry) {
     findings,
   })
 
-  for skill, _ in findings { @update_estimate(skill) }
+  update_estimates(edit @estimates, @sessions, findings.keys())
 }
 
 pub type CannotRemove = no_such_session | signed_off(skill: Text)
@@ -199,8 +209,9 @@ pub fn Record.remove(edit self, number: Int) -> Session {
     if sign_off.sessions.has(number) { fail CannotRemove.signed_off(skill) }
   }
 
+  proof others_see_no_removal(@sessions, at)
   removed = @sessions.remove(at)
-  for skill, _ in removed.findings { @update_estimate(skill) }
+  update_estimates(edit @estimates, @sessions, removed.findings.keys())
   removed
 }
 
@@ -241,39 +252,4 @@ pub fn Record.withdraw(edit self, skill: Str) -> SignOff? {
   claim identical(self, Record { ..old self, sign_offs: @sign_offs })
 
   @sign_offs.swap_remove(skill)
-}
-
-// The sessions have the last word, in case the file was edited or the model has been retuned.
-pub fn Record.rebuild_estimates(edit self) {
-  claim identical(self, Record { ..old self, estimates: @estimates })
-
-  var tested = Set<Text>()
-  for session in @sessions { tested.extend(session.findings.keys()) }
-  @estimates.clear()
-  for skill in tested { @update_estimate(skill) }
-}
-
-fn Record.update_estimate(edit self, skill: Str) {
-  if replay(@history(skill)) is some(saved) {
-    @estimates[skill] = saved
-  } else {
-    _ = @estimates.swap_remove(skill)
-  }
-}
-
-fn replay(history: [Observation]) -> SavedEstimate? {
-  var saved: SavedEstimate? = none
-  for seen in history {
-    before = faded(saved, seen.date)
-    others = seen.finding.others else estimate.certain
-    millionths = estimate.after_mark(before, seen.finding.mark, seen.traffic, others)
-    saved = SavedEstimate { millionths, date: seen.date }
-  }
-
-  saved
-}
-
-fn faded(saved: SavedEstimate?, date: Date) -> Estimate {
-  latest = saved else return estimate.starting
-  estimate.after_idle_days(latest.millionths, time.days_between(latest.date, date))
 }

@@ -44,9 +44,8 @@ test "a skill rises only with a pass, and never falls with one" (runs: List<Run>
     }
   }
 
-  var reread = json.decode_saved<Record>(json.encode(record))
-  reread.rebuild_estimates()
-  expect reread == record
+  reread = json.decode_saved<SavedRecord>(json.encode(record.into_saved()))
+  expect Record.from_saved(reread) == record
 }
 
 test "removing the newest session undoes it" (runs: List<Run>, mistake: Run) {

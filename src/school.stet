@@ -6,7 +6,7 @@ import time { Date }
 import zone
 import ./catalog { Catalog }
 import ./names { Id }
-import ./record { Record }
+import ./record { Record, SavedRecord }
 
 pub data UnreadableFile { message: Text }
 pub type EnrollmentError = not_enrolled(Id) | already_enrolled(Id)
@@ -59,13 +59,12 @@ pub fn change_record<E>(
 
 fn record_path(folder: Path, trainee: Id) -> Path { "{folder}/trainees/{trainee}.json" }
 
-fn encode(record: Record) -> Text { json.pretty(json.encode(record)) + "\n" }
+fn encode(take record: Record) -> Text { json.pretty(json.encode(record.into_saved())) + "\n" }
 
 fn decode(trainee: Id, saved: [u8]) -> Record {
-  var record = json.decode_saved<Record>(saved) catch e {
+  decoded = json.decode_saved<SavedRecord>(saved) catch e {
     fail UnreadableFile { message: "trainees/{trainee}.json is damaged: {e}" }
   }
 
-  record.rebuild_estimates()
-  record
+  Record.from_saved(decoded)
 }
