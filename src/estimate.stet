@@ -4,6 +4,8 @@
 import json { Json }
 import ./catalog { Traffic }
 
+part proofs/estimate
+
 pub const certain = 1_000_000
 const one_percent = certain / 100
 

@@ -128,6 +128,19 @@ pub fn Record.estimate_on(self, skill: Str, date: Date) -> Estimate {
   faded(@estimates.get(skill), date)
 }
 
+pub proof fn staying_away_never_helps(record: Record, skill: Str, today: Date, later: Date) {
+  require none_after(today, observed(record.sessions, skill)), today <= later
+  claim record.estimate_on(skill, later) <= record.estimate_on(skill, today)
+
+  if record.estimates.get(skill) is some(latest) {
+    estimate.more_nights_never_help(
+      latest.millionths,
+      time.days_between(latest.date, today),
+      time.days_between(latest.date, later),
+    )
+  }
+}
+
 // Adds the session, and updates the estimates of the skills that it tested.
 pub fn Record.enter(edit self, exercise: Exercise, entry: Entry) {
   claim succeeds == marking.fits(entry.sheet, exercise)
@@ -156,6 +169,16 @@ pub fn Record.enter(edit self, exercise: Exercise, entry: Entry) {
       or @estimates.get(skill) == (old @estimates).get(skill)
   }
 
+  // However late it's entered, only an unprompted pass raises an estimate for any day, and it never
+  // lowers one.
+  claim every skill: Text {
+    every day in first_day..=last_day {
+      was = estimate_by(day, observed(old @sessions, skill))
+      now = estimate_by(day, observed(@sessions, skill))
+      if marking.went_well_unprompted(skill, entry.sheet) { now >= was } else { now <= was }
+    }
+  }
+
   entry.sheet.validate(exercise)
 
   // Marks may be entered late, so blame is shared by what was known on the session's own day.
@@ -173,6 +196,7 @@ pub fn Record.enter(edit self, exercise: Exercise, entry: Entry) {
     findings,
   })
 
+  proof session_pushes_one_way(old @sessions, @sessions[@sessions.size - 1])
   update_estimates(edit @estimates, @sessions, findings.keys())
 }
 

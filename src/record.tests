@@ -1,4 +1,5 @@
-import ./samples { Run, day, record_of, small_school }
+import ./estimate { Mark }
+import ./samples { DayNumber, Drill, Run, day, record_of, small_school }
 
 fn percents(record: Record, on: Int) -> List<Int> {
   ["a", "b", "c"].map(skill => estimate.percent(record.estimate_on(skill, day(on))))
@@ -18,6 +19,12 @@ test "a session that's entered late takes its place by date" {
   in_order = record_of([(:a, 1, :pass), (:ab, 2, :fail), (:a, 5, :pass)])
   late = record_of([(:a, 1, :pass), (:a, 5, :pass), (:ab, 2, :fail)])
   expect late.estimates == in_order.estimates
+}
+
+test "a late mark moves today's estimate its own way, through the marks that came after it" {
+  later: List<(Drill, DayNumber, Mark)> = [(:a, 3, :pass), (:a, 5, :fail), (:a, 6, :pass)]
+  expect percents(record_of(later), 6)[0] == 66
+  expect Mark.all.map(late => percents(record_of(later + [(:a, 1, late)]), 6)[0]) == [88, 53, 35]
 }
 
 // If blame were shared out again, this would excuse b.

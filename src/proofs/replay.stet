@@ -40,6 +40,60 @@ proof fn next_mark(marks: [Observation], added: Observation) {
   prove identical(marks_on(day, marks + [added]), marks_on(day, marks) + [added])
 }
 
+proof fn session_pushes_one_way(sessions: [Session], added: Session) {
+  claim every skill: Text {
+    every day in first_day..=last_day {
+      was = estimate_by(day, observed(sessions, skill))
+      now = estimate_by(day, observed(sessions + [added], skill))
+      match added.findings.get(skill)?.mark {
+        none => now == was
+        some(:pass) => now >= was
+        some(_) => now <= was
+      }
+    }
+  } by {
+    if added.observation(skill) is some(seen) {
+      mark_pushes_one_way(day, observed(sessions, skill), seen)
+    }
+  }
+}
+
+proof fn mark_pushes_one_way(day: Int, marks: [Observation], added: Observation) {
+  decreases day - first_day
+  claim if added.finding.mark is :pass {
+    estimate_by(day, marks + [added]) >= estimate_by(day, marks)
+  } else {
+    estimate_by(day, marks + [added]) <= estimate_by(day, marks)
+  }
+
+  if day >= first_day {
+    mark_pushes_one_way(day - 1, marks, added)
+    marks_on_join(day, marks, [added])
+    spec was = estimate_by(day - 1, marks)
+    spec now = estimate_by(day - 1, marks + [added])
+    day_keeps_order(min(was, now), max(was, now), marks_on(day, marks))
+  }
+}
+
+proof fn day_keeps_order(low: Estimate, high: Estimate, marks: [Observation]) {
+  require low <= high
+  claim after_marks(estimate.after_nights(low, 1), marks)
+    <= after_marks(estimate.after_nights(high, 1), marks)
+
+  estimate.nights_keep_order(low, high, 1)
+  if marks.last() is some(last) {
+    spec earlier = marks[..marks.size - 1]
+    day_keeps_order(low, high, earlier)
+    estimate.marks_keep_order(
+      after_marks(estimate.after_nights(low, 1), earlier),
+      after_marks(estimate.after_nights(high, 1), earlier),
+      last.finding.mark,
+      last.traffic,
+      last.finding.others else estimate.certain,
+    )
+  }
+}
+
 proof fn others_see_no_removal(sessions: [Session], at: Int) {
   require 0 <= at < sessions.size
   claim every skill: Text {
