@@ -2,7 +2,7 @@
 import time { Date }
 import ./catalog { Catalog, Exercise, Required, Skill }
 import ./estimate { Estimate }
-import ./record { Observation, Record, SignOff }
+import ./record { Observation, Record, Session, SignOff, estimate_by, latest_of, observed }
 import ./successes { Success }
 
 // A skill isn't put forward with an estimate under this.
@@ -48,8 +48,19 @@ pub spec fn earns_sign_off(
     and every success in evidence { is_on_record(success, skill.id, record) }
 }
 
+// All that it takes to be put forward, from the sessions and the sign-offs alone.
+pub spec fn is_due(catalog: Catalog, record: Record, skill: Skill, today: Date) -> Bool {
+  marks = observed(record.sessions, skill.id)
+  not record.sign_offs.has(skill.id)
+    and latest_of(marks)?.finding.mark == :pass
+    and estimate_by(time.epoch_day(today), marks) >= 850_000
+    and any evidence: List<Success> { earns_sign_off(evidence, skill, catalog, record) }
+}
+
 pub fn standing(catalog: Catalog, record: Record, skill: Skill, today: Date) -> Standing {
   claim result.skill == skill
+  claim result.estimate == estimate_by(time.epoch_day(today), observed(record.sessions, skill.id))
+  claim (result.stage is :ready) == is_due(catalog, record, skill, today)
   claim if result.stage is :ready { earns_sign_off(result.counted, skill, catalog, record) }
 
   // Old successes don't put forward a skill that has since gone wrong, or faded.
@@ -77,11 +88,41 @@ pub fn standing(catalog: Catalog, record: Record, skill: Skill, today: Date) -> 
 
 // In the catalog's order.
 pub fn standings(catalog: Catalog, record: Record, today: Date) -> List<Standing> {
+  claim result.size == catalog.skills.size and every at, each in result {
+    each.skill == catalog.skills[at]
+      and each.estimate
+        == estimate_by(time.epoch_day(today), observed(record.sessions, each.skill.id))
+      and (each.stage is :ready) == is_due(catalog, record, each.skill, today)
+  }
+
   claim every each in result {
     if each.stage is :ready { earns_sign_off(each.counted, each.skill, catalog, record) }
   }
 
   catalog.skills.map(skill => standing(catalog, record, skill, today))
+}
+
+// `after` is what `Record.enter` leaves, for a session with no unprompted pass at this skill.
+pub proof fn only_a_pass_puts_forward(
+  catalog: Catalog,
+  before: Record,
+  added: Session,
+  after: Record,
+  skill: Skill,
+  today: Date,
+) {
+  require identical(after.sessions, before.sessions + [added])
+  require identical(after.sign_offs, before.sign_offs)
+  require added.findings.get(skill.id)?.mark != :pass
+  claim if is_due(catalog, after, skill, today) { is_due(catalog, before, skill, today) }
+
+  time.epoch_day_round_trip(today)
+  record.session_pushes_one_way(before.sessions, added)
+  prove every evidence: List<Success> {
+    if earns_sign_off(evidence, skill, catalog, after) {
+      earns_sign_off(evidence, skill, catalog, before)
+    }
+  }
 }
 
 pub fn is_open(exercise: Exercise, record: Record) -> Bool {
@@ -92,6 +133,9 @@ pub fn is_secure(chance: Estimate) -> Bool { estimate.percent(chance) >= secure_
 
 fn unprompted_successes(record: Record, skill: Str) -> List<Success> {
   claim every success in result { is_on_record(success, skill, record) }
+  claim every success: Success {
+    if is_on_record(success, skill, record) { result.has(success) }
+  }
 
   record.sessions.filter_map(session => {
     finding = try session.findings.get(skill)

@@ -243,6 +243,7 @@ pub data NotReady {}
 
 pub fn Record.sign_off(edit self, catalog: Catalog, skill: Skill, instructor: Line, today: Date) {
   claim succeeds == (progress.standing(catalog, old self, skill, today).stage is :ready)
+  claim succeeds == progress.is_due(catalog, old self, skill, today)
   claim if fails { identical(self, old self) } else { @sign_offs.has(skill.id) }
   claim every other: Text {
     other == skill.id or @sign_offs.get(other) == (old @sign_offs).get(other)

@@ -31,6 +31,16 @@ spec fn after_marks(start: Estimate, marks: [Observation]) -> Estimate {
   estimate.after_mark(before, last.finding.mark, last.traffic, others)
 }
 
+// The last to be entered of those with the latest date.
+pub spec fn latest_of(marks: [Observation]) -> Observation? {
+  last = marks.last() else return none
+  if latest_of(marks[..marks.size - 1]) is some(earlier) and earlier.date > last.date {
+    earlier
+  } else {
+    last
+  }
+}
+
 pub spec fn none_after(date: Date, marks: [Observation]) -> Bool {
   every seen in marks { time.epoch_day(seen.date) <= time.epoch_day(date) }
 }
@@ -93,6 +103,7 @@ fn estimate_from(sessions: [Session], skill: Str) -> SavedEstimate? {
 fn history_in(sessions: [Session], skill: Str) -> List<Observation> {
   claim is_oldest_first(result) and is_permutation(result, observed(sessions, skill))
   claim has_same_days(result, observed(sessions, skill))
+  claim result.last() == latest_of(observed(sessions, skill))
 
   history = sessions.filter_map(session => session.observation(skill)).sorted_by(seen => seen.date)
   proof sorting_keeps_days(history, observed(sessions, skill))

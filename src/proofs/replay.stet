@@ -40,7 +40,7 @@ proof fn next_mark(marks: [Observation], added: Observation) {
   prove identical(marks_on(day, marks + [added]), marks_on(day, marks) + [added])
 }
 
-proof fn session_pushes_one_way(sessions: [Session], added: Session) {
+pub proof fn session_pushes_one_way(sessions: [Session], added: Session) {
   claim every skill: Text {
     every day in first_day..=last_day {
       was = estimate_by(day, observed(sessions, skill))
@@ -116,10 +116,11 @@ proof fn observed_join(a: [Session], b: [Session], skill: Str) {
 proof fn sorting_keeps_days(history: [Observation], marks: [Observation]) {
   require history.sorted((a, b) => a.date < b.date)
   require keeps_ties(history, marks, (a, b) => a.date < b.date)
-  claim has_same_days(history, marks)
+  claim has_same_days(history, marks) and history.last() == latest_of(marks)
 
   spec order = inserted_by_date(marks)
   insertion_is_stable(marks)
+  insertion_ends_with_latest(marks)
   keeps_ties_by_indexes(order.marks, marks, order.sources, (a, b) => a.date < b.date)
   stable_sorts_agree(history, order.marks, marks, (a, b) => a.date < b.date)
   prove every day in first_day..=last_day {
@@ -164,6 +165,12 @@ proof fn insertion_is_stable(marks: [Observation]) {
   }
 
   if marks.size > 0 { insertion_is_stable(marks[..marks.size - 1]) }
+}
+
+proof fn insertion_ends_with_latest(marks: [Observation]) {
+  claim inserted_by_date(marks).marks.last() == latest_of(marks)
+
+  if marks.size > 0 { insertion_ends_with_latest(marks[..marks.size - 1]) }
 }
 
 proof fn insertion_keeps_day(marks: [Observation], day: Int) {
