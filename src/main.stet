@@ -8,7 +8,18 @@ import zone
 import ./commands { SessionOptions, SignOffOptions }
 import ./estimate { Mark }
 import ./names { Id }
+import ./record { Record }
 import ./school
+
+// A record's own claims say what each change does. These say that there's no way around them: each
+// change has one command, and no command can swap a saved record for another.
+claim never uses files except [files.read, school.enroll, school.change_record]
+claim never uses Record.new except [school.enroll]
+claim never uses Record.from_saved except [school.read_record, school.change_record]
+claim never uses Record.enter except [commands.record_session]
+claim never uses Record.remove except [commands.remove]
+claim never uses Record.sign_off except [commands.sign_off]
+claim never uses Record.withdraw except [commands.withdraw]
 
 // Tracks a trainee controller's skills, and chooses the next simulator exercise.
 data Options {
