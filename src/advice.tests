@@ -38,6 +38,15 @@ test "a sign-off opens exercises, and being ready doesn't" {
   expect advice_for(record, 200) == ["refresh a: a", "confirm b: b", "introduce c: ac"]
 }
 
+test "a withdrawal closes the exercises that needed it, and keeps the other sign-offs" {
+  var record = record_of([(:ab, 1, :pass), (:ab_heavy, 2, :pass)])
+  sign_off_all_ready(small_school(), edit record, day(2))
+  expect advice_for(record, 3) == ["introduce c: ac"]
+  expect record.withdraw("a") is not none
+  expect advice_for(record, 3).is_empty()
+  expect record.sign_offs.keys() == ["b"]
+}
+
 test "a weak skill is never passed over while an open exercise tests it" (runs: List<Run>) {
   var record = Record.new()
   for run in runs { run.enter_in(edit record) }

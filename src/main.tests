@@ -167,6 +167,16 @@ test "only a skill that's ready can be signed off, and that can be withdrawn" wi
   })
 }
 
+// The simulated clock starts at 09:00 UTC on March 1. The wrong day could make two successes of
+// one.
+test "a session is dated by the school's own clock" with scenarios {
+  in_example_school(() => {
+    (zone_rule, date) = each(("HST10", "2027-02-28"), ("JST-9", "2027-03-01"))
+    expect output("TZ={zone_rule} record ann B1 pass")
+      .starts_with("Recorded session 1: B1 on {date}")
+  })
+}
+
 test "an exercise that was run too early is recorded with a note" with scenarios {
   in_example_school(() => {
     expect output("record ann C1 pass --today 2027-01-05")
@@ -308,5 +318,20 @@ test "after a crash or a disk failure, a change is whole or absent" (change: Cha
   in_example_school(() => {
     first_two_days()
     check_all_or_nothing(change.arguments, reads: reads)
+  })
+}
+
+// The sign-off in the saved record rests on session 1, so `remove` depends on which goes first.
+test "a withdrawal takes its turn with any other command" (other: Change) with scenarios {
+  in_example_school(() => {
+    write_file("trainees/ann.json", first_saved)
+    check_concurrent("withdraw ann phraseology", other.arguments, reads: reads)
+  })
+}
+
+test "after a crash or a disk failure, a withdrawal is whole or absent" with scenarios {
+  in_example_school(() => {
+    write_file("trainees/ann.json", first_saved)
+    check_all_or_nothing("withdraw ann phraseology", reads: reads)
   })
 }
