@@ -46,6 +46,12 @@ pub fn recommend(catalog: Catalog, record: Record, today: Date) -> List<Recommen
   estimates = Map.of(standings, standing => (standing.skill.id, standing.estimate))
   last_runs = last_runs_in(record)
   open = catalog.exercises.filter(exercise => progress.is_open(exercise, record))
+
+  // Every recommendation is chosen from these.
+  prove every exercise in open {
+    every skill in exercise.prerequisites { record.sign_offs.has(skill) }
+  }
+
   standings
     .filter_map(standing => best_for(standing, open, estimates, last_runs, today))
     .sorted_by(each => (urgency(each.purpose, each.gain), estimates[each.focus], -each.others))

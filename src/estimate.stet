@@ -105,11 +105,7 @@ pub fn after_idle_days(estimate: Estimate, days: Size) -> Estimate {
   for day in 0..days {
     invariant faded == after_nights(estimate, day)
 
-    if faded <= starting {
-      prove every later in day..=days { after_nights(estimate, later) == faded }
-      break
-    }
-
+    if faded <= starting { break }
     faded -= (faded - starting).ceil_div(130)
   }
 

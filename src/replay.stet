@@ -123,6 +123,8 @@ fn replay(history: [Observation]) -> SavedEstimate? {
 
   var saved: SavedEstimate? = none
   for at, seen in history {
+    // The marks so far give the estimate so far. Then come the nights until the next, and that
+    // mark.
     invariant if is_oldest_first(history) { is_up_to_date(saved, history[..at]) }
 
     proof only_fades(saved, history[..at], time.epoch_day(seen.date))

@@ -1,7 +1,8 @@
-// A higher estimate is still at least as high after the same mark or the same nights, even with the
-// rounding. So a mark that's entered late pushes all the later estimates the same way.
+// The lemmas that carry the model's rules from one step to a whole record.
 part of estimate
 
+// A higher estimate is still at least as high after the same mark, even with the rounding. So a
+// mark that's entered late pushes all the later estimates the same way.
 pub proof fn marks_keep_order(
   low: Estimate,
   high: Estimate,
@@ -30,7 +31,6 @@ proof fn revising_keeps_order(
   require low <= high
   claim revised(low, if_mastered, if_not) <= revised(high, if_mastered, if_not)
 
-  mul_monotonic(low, high, if_mastered * if_not)
   quotients_keep_order(
     low * if_mastered * certain,
     low * if_mastered + (certain - low) * if_not,
@@ -44,12 +44,6 @@ proof fn quotients_keep_order(a: Int, b: Int, c: Int, d: Int) {
   claim a / b <= c / d
 
   mul_monotonic(a / b * b, a, d)
-  quotient_bound(c, d, a / b)
-}
-
-pub proof fn nights_keep_order(low: Estimate, high: Estimate, nights: Int) {
-  require low <= high
-  claim after_nights(low, nights) <= after_nights(high, nights)
 }
 
 pub proof fn more_nights_never_help(estimate: Estimate, fewer: Int, more: Int) {

@@ -37,7 +37,6 @@ proof fn next_mark(marks: [Observation], added: Observation) {
 
   spec day = time.epoch_day(added.date)
   same_days(day - 1, marks + [added], marks)
-  prove identical(marks_on(day, marks + [added]), marks_on(day, marks) + [added])
 }
 
 pub proof fn session_pushes_one_way(sessions: [Session], added: Session) {
@@ -68,7 +67,6 @@ proof fn mark_pushes_one_way(day: Int, marks: [Observation], added: Observation)
 
   if day >= first_day {
     mark_pushes_one_way(day - 1, marks, added)
-    marks_on_join(day, marks, [added])
     spec was = estimate_by(day - 1, marks)
     spec now = estimate_by(day - 1, marks + [added])
     day_keeps_order(min(was, now), max(was, now), marks_on(day, marks))
@@ -80,7 +78,6 @@ proof fn day_keeps_order(low: Estimate, high: Estimate, marks: [Observation]) {
   claim after_marks(estimate.after_nights(low, 1), marks)
     <= after_marks(estimate.after_nights(high, 1), marks)
 
-  estimate.nights_keep_order(low, high, 1)
   if marks.last() is some(last) {
     spec earlier = marks[..marks.size - 1]
     day_keeps_order(low, high, earlier)
@@ -99,16 +96,7 @@ proof fn others_see_no_removal(sessions: [Session], at: Int) {
   claim every skill: Text {
     sessions[at].findings.has(skill)
       or identical(observed(sessions.without(at), skill), observed(sessions, skill))
-  } by {
-    observed_join(sessions[..at], sessions[at + 1..], skill)
-    observed_join(sessions[..at + 1], sessions[at + 1..], skill)
-    prove identical(sessions[..at + 1] + sessions[at + 1..], sessions)
-    prove identical(sessions[..at + 1][..at], sessions[..at])
   }
-}
-
-proof fn observed_join(a: [Session], b: [Session], skill: Str) {
-  claim identical(observed(a + b, skill), observed(a, skill) + observed(b, skill))
 }
 
 // A stable sort leaves each day's marks as they were. There's only one stable order, so it's
@@ -182,11 +170,6 @@ proof fn insertion_keeps_day(marks: [Observation], day: Int) {
     spec before = inserted_by_date(earlier).marks
     spec at = place_for(last, before)
     marks_on_join(day, before[..at], before[at..])
-    marks_on_join(day, before[..at], [last])
-    marks_on_join(day, before[..at] + [last], before[at..])
-    marks_on_join(day, earlier, [last])
-    prove identical(before[..at] + before[at..], before)
-    prove identical(earlier + [last], marks)
     prove if time.epoch_day(last.date) == day { marks_on(day, before[at..]).size == 0 }
   }
 }
