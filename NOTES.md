@@ -11,6 +11,9 @@
   transfers in? We refuse it.
 - **Does an exercise count if it was run before its prerequisites were signed off?** It's never
   recommended, but it did happen, so we record it with a note, and it counts.
+- **May a failure at one skill spare another later on?** A skill that's known to be weak takes most of
+  the blame for a later mixed failure, so the others end up higher than if it hadn't been failed. We
+  read rules 3 and 4 as being about what entering a session does, and allow that.
 - **Are the model's numbers right for this school?** The brief gives none. Those in
   src/estimate.stet are our judgment, and haven't been fitted to any trainees' results.
 
@@ -42,6 +45,8 @@
   exercises that need it, and leaves the other sign-offs alone.
 - An estimate under 30% doesn't fade. Percentages are rounded down.
 - Saved estimates are worked out again from the sessions whenever a record is read.
+- A new session's number is above every one in the record, even if the file's `last_number` was set
+  back by hand. A removed session's number isn't used again, unless that was done.
 - `check` only warns of a skill that could never be signed off. Any other mistake in the catalog,
   even an unknown field, stops every command that reads it.
 - Ids are case-sensitive, and have only letters, digits and `- _ .`, starting with a letter or digit.

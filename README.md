@@ -67,25 +67,47 @@ but the report couldn't be printed.
   estimate goes first. Then it picks the open exercise whose other skills are likeliest to go well.
 
 ## What's proved, and what's tested
-Proved, for the functions that make these decisions:
-- A skill is ready only if the record has its required number of unprompted passes, no two of which
-  share an exercise or a day. A session records such a pass only if the instructor's marks gave one.
-- Every exercise that's recommended is in the catalog, and all its prerequisites are signed off.
-- Entering a session leaves the earlier ones as they were, and gives no mark and no change of estimate
-  to a skill that it didn't test.
-- Applying a failure, a prompt or idle days never raises an estimate, and applying a pass never
-  lowers one. That this still holds when sessions are entered out of order is only tested.
-- A skill is signed off only by the sign-off step, which succeeds exactly when the skill is ready. A
-  session can't be removed while a sign-off lists it as evidence.
+Proved, for the functions that make these decisions and for any record that has been read:
+- **Being put forward.** A skill is ready exactly when it isn't signed off, its latest mark is an
+  unprompted pass, its estimate is at least 85%, and the record has its required number of unprompted
+  passes, no two of which share an exercise or a day. If there's such a set of passes, it's found.
+- **Prerequisites.** Every exercise that's recommended is in the catalog, and all its prerequisites
+  are signed off.
+- **Estimates.** A skill's estimate is what its own marks give, by date and then in the order they were
+  entered, with a night's fading between days. That holds after every change and every read, whatever
+  estimates the file had. Entering or removing a session doesn't move a skill that it didn't test.
+- **Setbacks.** However late a session is entered, it can't raise a skill's estimate or make the skill
+  ready unless it gives that skill an unprompted pass, and then it can't lower the estimate. Staying
+  away never raises an estimate.
+- **Marks.** A session that's entered has every mark that the instructor gave, none for a skill that
+  it didn't test, and a number that no other session has. Only removing takes a session out, and it
+  takes just the one asked for. Nothing alters a session or reorders them.
+- **Sign-offs.** Signing off succeeds exactly when the skill is ready, and stores the instructor, the
+  day and the sessions that earned it. Those can't be removed while it stands. Nothing else makes a
+  sign-off, and only withdrawing that skill's takes one away.
+
+The compiler also checks that each of those four changes is made only by its own command, and that
+files are only written by enrolling a trainee or saving a changed record.
+
+Where the proofs stop:
+- They take a skill's share of the blame as it was stored. It comes from the other skills' estimates
+  when the session was entered, so a skill that's known to be weak spares the others in later failures.
+- They use the program's own arithmetic for one mark. They show that it moves an estimate the right
+  way, and not that it moves it by the right amount.
+- They believe the sessions and sign-offs in the file, so a mark or a sign-off that's written there by
+  hand isn't questioned.
+- They say nothing of a call that panics, as asking for an estimate before the skill's latest session
+  would. The commands refuse such a day first, which is only tested.
 
 Only tested:
-- That a skill which has earned it is put forward, and that the best set of successes is found.
-- The estimates' values, the choice and order of the recommendations, and that there is one whenever
-  it would help. Simulated trainees finish any catalog that can be finished, and have a hidden
-  weakness found in the example.
-- Reading the command line, the catalog and the records, and all that's printed.
-- That a change is saved whole or not at all through a crash, a power cut or a disk failure, and that
-  commands which run at once lose nothing.
+- The estimates' values and the sharing of blame. They're compared, along with every skill's standing,
+  with a plain model in src/model.tests that shares no code with them.
+- The choice and order of the recommendations, and that there is one whenever it would help. Simulated
+  trainees finish any catalog that can be finished, and have a hidden weakness found in the example.
+- Reading the command line and the catalog, passing them to the functions above, turning a record into
+  JSON and back, today's date, and all that's printed.
+- That a change is saved whole or not at all through a crash, a power cut or a disk failure, that a
+  refused command saves nothing, and that commands which run at once lose nothing.
 
 The model's numbers haven't been validated on real trainees. [NOTES.md](NOTES.md) has the open
 questions.
