@@ -62,11 +62,12 @@ pub fn Model.enter(edit self, run: Run) {
 
 // In millionths, at the end of the day.
 pub fn Model.estimate(self, skill: Str, today: Int) -> Int {
+  own = @marks.filter(given => given.skill == skill)
   var chance = 300_000
   for day in 1..=today {
     if chance > 300_000 { chance = 300_000 + (chance - 300_000) * 129 / 130 }
-    for given in @marks {
-      if given.skill == skill and given.day == day { chance = given.revise(chance) }
+    for given in own {
+      if given.day == day { chance = given.revise(chance) }
     }
   }
 
@@ -92,20 +93,25 @@ pub fn Model.latest(self, skill: Str) -> ModelMark? {
   @marks.filter(given => given.skill == skill).max_by(given => (given.day, given.session))
 }
 
-pub fn Model.passes(self, skill: Str) -> List<ModelMark> {
-  @marks.filter(given => given.skill == skill and given.mark is :pass)
+// How many unprompted passes count, up to the number that's required.
+pub fn Model.successes(self, skill: Str, required: Int) -> Int {
+  passes = @marks.filter(given => given.skill == skill and given.mark is :pass)
+  pairs = Set.of(passes.map(given => (given.drill, given.day))).keys()
+  var found = 0
+  while found < required and can_choose(pairs, found + 1) { found += 1 }
+  found
 }
 
-// Tries both taking and leaving each pass.
-pub fn most_that_count(passes: [ModelMark]) -> Int {
-  first = passes.first() else return 0
-  unrelated = passes.filter(each => each.drill != first.drill and each.day != first.day)
-  max(1 + most_that_count(unrelated), most_that_count(passes[1..]))
+// Tries every way to choose that many, with no exercise or day twice.
+fn can_choose(passes: [(Drill, Int)], wanted: Int) -> Bool {
+  wanted == 0 or passes.any(first => {
+    can_choose(passes.filter(each => each.0 != first.0 and each.1 != first.1), wanted - 1)
+  })
 }
 
 pub fn Model.stage(self, skill: Str, required: Int, today: Int) -> Str {
   latest = @latest(skill) else return "not_tested"
   if latest.mark is not :pass { return "in_doubt" }
-  if most_that_count(@passes(skill)) < required { return "short" }
+  if @successes(skill, required) < required { return "short" }
   if @estimate(skill, today) < 850_000 { "not_secure" } else { "ready" }
 }

@@ -1,5 +1,5 @@
 import ./estimate { Mark }
-import ./model { Model, most_that_count }
+import ./model { Model }
 import ./samples { DayNumber, Drill, Run, day, record_of, small_school }
 
 fn stage_of_a(runs: [(Drill, DayNumber, Mark)], on: Int = 6) -> Stage {
@@ -63,7 +63,7 @@ fn expect_agreement(school: Catalog, record: Record, model: Model, today: Int) {
     required = found.skill.successes else school.successes
     expect found.estimate == model.estimate(id, today)
     expect found.latest?.session == model.latest(id)?.session
-    expect found.counted.size == min(most_that_count(model.passes(id)), required)
+    expect found.counted.size == model.successes(id, required)
     expect "{found.stage}" == model.stage(id, required, today)
   }
 }
