@@ -184,6 +184,34 @@ test "an exercise that was run too early is recorded with a note" with scenarios
   })
 }
 
+test "a session that's entered late has the note, if it was run before the sign-off"
+    with scenarios {
+  in_example_school(() => {
+    first_two_days()
+    _ = output("sign-off ann phraseology --by Ruiz --today 2027-01-08")
+    expect output("record ann S1 pass --date 2027-01-07 --today 2027-01-09")
+      .contains("Note: S1 has prerequisites that weren't signed off on 2027-01-07: phraseology\n")
+    expect not output("record ann S1 pass --date 2027-01-08 --today 2027-01-09").contains("Note:")
+  })
+}
+
+test "a sign-off that's dated after today is refused until it's withdrawn" with scenarios {
+  in_example_school(() => {
+    first_two_days()
+    before = output("next ann --today 2027-01-06")
+    _ = output("sign-off ann phraseology --by Ruiz --today 2027-01-07")
+    command =
+      each("next ann", "status ann", "record ann B3 pass", "sign-off ann scanning --by Ruiz")
+    expect_error(
+      "{command} --today 2027-01-06",
+      1,
+      "the sign-off of phraseology is dated 2027-01-07, but today is 2027-01-06",
+    )
+    _ = output("withdraw ann phraseology")
+    expect output("next ann --today 2027-01-06") == before
+  })
+}
+
 test "a session that was entered by mistake can be removed" with scenarios {
   in_example_school(() => {
     first_two_days()
