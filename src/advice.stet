@@ -39,7 +39,9 @@ pub fn recommend(catalog: Catalog, record: Record, today: Date) -> List<Recommen
   claim every each in result { catalog.exercises.has(each.exercise) }
   claim every each in result { each.exercise.skills.has(each.focus) }
   claim every each in result {
-    every skill in each.exercise.prerequisites { record.sign_offs.has(skill) }
+    every skill in each.exercise.prerequisites {
+      record.sign_offs.get(skill) is some(sign_off) and sign_off.date <= today
+    }
   }
 
   standings = progress.standings(catalog, record, today)
