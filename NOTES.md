@@ -35,7 +35,10 @@
   move skills which the other session didn't test.
 - Sessions count in the order of their dates, and within a day in the order they were entered.
 - Today is the machine's local date. A session can't be dated after it. If a record already has such a
-  session, `record`, `next`, `status` and `sign-off` refuse until it's removed or its day comes.
+  session or sign-off, `record`, `next`, `status` and `sign-off` refuse until it's taken out or its
+  day comes.
+- A sign-off opens exercises from its own day on. A session that's entered late has the note about
+  prerequisites if it was run before that day.
 - A poor result counts as explained if any skill is marked `--fail`, or if the result is `prompted`
   and any skill is marked `--prompted`. The unmarked skills then get no mark at all.
 - A skill's own mark stands even if it disagrees with the exercise's result.

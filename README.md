@@ -72,7 +72,7 @@ Proved, for the functions that make these decisions and for any record that has 
   unprompted pass, its estimate is at least 85%, and the record has its required number of unprompted
   passes, no two of which share an exercise or a day. If there's such a set of passes, it's found.
 - **Prerequisites.** Every exercise that's recommended is in the catalog, and all its prerequisites
-  are signed off.
+  were signed off on or before that day.
 - **Estimates.** A skill's estimate is what its own marks give, by date and then in the order they were
   entered, with a night's fading between days. That holds after every change and every read, whatever
   estimates the file had. Entering or removing a session doesn't move a skill that it didn't test.

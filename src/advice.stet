@@ -47,11 +47,13 @@ pub fn recommend(catalog: Catalog, record: Record, today: Date) -> List<Recommen
   standings = progress.standings(catalog, record, today)
   estimates = Map.of(standings, standing => (standing.skill.id, standing.estimate))
   last_runs = last_runs_in(record)
-  open = catalog.exercises.filter(exercise => progress.is_open(exercise, record))
+  open = catalog.exercises.filter(exercise => progress.is_open(exercise, record, today))
 
   // Every recommendation is chosen from these.
   prove every exercise in open {
-    every skill in exercise.prerequisites { record.sign_offs.has(skill) }
+    every skill in exercise.prerequisites {
+      record.sign_offs.get(skill) is some(sign_off) and sign_off.date <= today
+    }
   }
 
   standings

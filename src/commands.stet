@@ -110,7 +110,7 @@ pub fn sign_off(folder: Path, today: Date, trainee: Id, skill_id: Id, instructor
       fail Refused { message: "{skill.id} isn't up for sign-off: {reason}" }
     }
 
-    report.signed_off(catalog, record, skill.id)
+    report.signed_off(catalog, record, skill.id, today)
   })
 }
 
@@ -145,6 +145,14 @@ fn next_steps(catalog: Catalog, record: Record, today: Date) -> Text {
 fn refuse_if_later(record: Record, today: Date) {
   if record.sessions.first_where(session => session.date > today) is some(later) {
     fail Refused { message: "session {later.number} is dated {later.date}, but today is {today}" }
+  }
+
+  for skill, sign_off in record.sign_offs {
+    if sign_off.date > today {
+      fail Refused {
+        message: "the sign-off of {skill} is dated {sign_off.date}, but today is {today}",
+      }
+    }
   }
 }
 

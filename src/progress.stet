@@ -125,8 +125,12 @@ pub proof fn only_a_pass_puts_forward(
   }
 }
 
-pub fn is_open(exercise: Exercise, record: Record) -> Bool {
-  exercise.prerequisites.all(skill => record.sign_offs.has(skill))
+pub fn is_open(exercise: Exercise, record: Record, date: Date) -> Bool {
+  exercise.prerequisites.all(skill => is_signed_off_by(date, skill, record))
+}
+
+pub fn is_signed_off_by(date: Date, skill: Str, record: Record) -> Bool {
+  record.sign_offs.get(skill) is some(sign_off) and sign_off.date <= date
 }
 
 pub fn is_secure(chance: Estimate) -> Bool { estimate.percent(chance) >= secure_percent }

@@ -46,9 +46,17 @@ pub fn entered(exercise: Exercise, before: Record, after: Record, today: Date) -
 
   var text = "Recorded {session_heading(session)}\n"
   text.add(indented_table(rows, [:left, :left, :right, :left, :right]))
-  missing = exercise.prerequisites.filter(skill => not after.sign_offs.has(skill))
+  missing = exercise.prerequisites.filter(
+    skill => not progress.is_signed_off_by(session.date, skill, after)
+  )
   if not missing.is_empty() {
-    text.add("Note: {exercise.id} has prerequisites that aren't signed off: {missing.join(", ")}\n")
+    state = if session.date == today {
+      "aren't signed off"
+    } else {
+      "weren't signed off on {session.date}"
+    }
+
+    text.add("Note: {exercise.id} has prerequisites that {state}: {missing.join(", ")}\n")
   }
 
   text
@@ -95,9 +103,10 @@ pub fn ready_list(standings: [Standing]) -> Text {
 }
 
 // Names the exercises that were waiting only for this skill.
-pub fn signed_off(catalog: Catalog, record: Record, skill: Id) -> Text {
+pub fn signed_off(catalog: Catalog, record: Record, skill: Id, today: Date) -> Text {
   opened = catalog.exercises
-    .filter(exercise => exercise.prerequisites.has(skill) and progress.is_open(exercise, record))
+    .filter(exercise => exercise.prerequisites.has(skill))
+    .filter(exercise => progress.is_open(exercise, record, today))
     .map(exercise => exercise.id)
   "Signed off {skill}.{if opened.is_empty() { "" } else { " This opens {opened.join(", ")}." }}\n"
 }
