@@ -290,6 +290,15 @@ test "a new session gets a new number, even if the file's count was set back" wi
   })
 }
 
+test "a record with two sessions of one number is refused, and neither is removed" with scenarios {
+  in_example_school(() => {
+    first_two_days()
+    saved = read_file("trainees/ann.json") else panic("ann is enrolled")
+    write_file("trainees/ann.json", saved.replace(`"number": 3`, `"number": 1`))
+    expect_error("remove ann 1", 2, "trainees/ann.json is damaged: two sessions have the number 1")
+  })
+}
+
 test "estimates follow the sessions, even if the file was edited by hand" with scenarios {
   in_example_school(() => {
     _ = output("record ann B1 pass --today 2027-01-05")
