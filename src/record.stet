@@ -40,6 +40,7 @@ pub type Record {
     is_up_to_date(@estimates.get(skill), observed(@sessions, skill))
   }
   // A number is never given twice, or `remove` and a sign-off could mean the wrong session.
+  claim @sessions.all_distinct(session => session.number)
   claim every session in @sessions { session.number <= @last_number }
   claim every method { @last_number >= old @last_number }
   // Nothing else signs a skill off, however good its marks are.
