@@ -50,6 +50,7 @@
 - Saved estimates are worked out again from the sessions whenever a record is read.
 - A new session's number is above every one in the record, even if the file's `last_number` was set
   back by hand. A removed session's number isn't used again, unless that was done.
+- A record in which two sessions have one number counts as damaged, until one is renumbered by hand.
 - `check` only warns of a skill that could never be signed off. Any other mistake in the catalog,
   even an unknown field, stops every command that reads it.
 - Ids are case-sensitive, and have only letters, digits and `- _ .`, starting with a letter or digit.

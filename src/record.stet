@@ -89,13 +89,35 @@ pub fn Record.into_saved(take self) -> SavedRecord {
   SavedRecord { sessions, estimates, sign_offs, last_number }
 }
 
+pub data RepeatedNumber { number: Int }
+
+// Sessions that share a number aren't renumbered, since a sign-off could mean either.
 pub fn Record.from_saved(take saved: SavedRecord) -> Record {
-  claim holds_the_same(old saved, result)
+  claim succeeds == (old saved).sessions.all_distinct(session => session.number)
+  claim if succeeds { holds_the_same(old saved, result) }
 
   SavedRecord { sessions, sign_offs, last_number, .. } = take saved
+  if repeated_number(sessions) is some(number) { fail RepeatedNumber { number } }
   estimates = rebuild_estimates(sessions)
   highest = sessions.map(session => session.number).max() else 0
   Record { sessions, estimates, sign_offs, last_number: max(last_number, highest) }
+}
+
+fn repeated_number(sessions: [Session]) -> Int? {
+  claim (result is none) == sessions.all_distinct(session => session.number)
+
+  var seen = Set<Int>()
+  for at, session in sessions {
+    invariant every number: Int {
+      seen.has(number) == any earlier in sessions[..at] { earlier.number == number }
+    }
+
+    invariant sessions[..at].all_distinct(earlier => earlier.number)
+
+    if not seen.add(session.number) { return session.number }
+  }
+
+  none
 }
 
 // One session, as one skill saw it.

@@ -62,9 +62,12 @@ fn record_path(folder: Path, trainee: Id) -> Path { "{folder}/trainees/{trainee}
 fn encode(take record: Record) -> Text { json.pretty(json.encode(record.into_saved())) + "\n" }
 
 fn decode(trainee: Id, saved: [u8]) -> Record {
-  decoded = json.decode_saved<SavedRecord>(saved) catch e {
-    fail UnreadableFile { message: "trainees/{trainee}.json is damaged: {e}" }
+  decoded = json.decode_saved<SavedRecord>(saved) catch e { fail damaged(trainee, "{e}") }
+  Record.from_saved(decoded) catch repeated {
+    fail damaged(trainee, "two sessions have the number {repeated.number}")
   }
+}
 
-  Record.from_saved(decoded)
+fn damaged(trainee: Id, reason: Str) -> UnreadableFile {
+  UnreadableFile { message: "trainees/{trainee}.json is damaged: {reason}" }
 }
