@@ -299,6 +299,16 @@ test "a record with two sessions of one number is refused, and neither is remove
   })
 }
 
+const no_numbers_left = "the record has run out of session numbers"
+
+test "a session is refused if the file's count can't go any higher" with scenarios {
+  in_example_school(() => {
+    highest = `"last_number": 9223372036854775807`
+    write_file("trainees/ann.json", first_saved.replace(`"last_number": 3`, highest))
+    expect_error("record ann B3 fail --today 2027-01-05", 1, no_numbers_left)
+  })
+}
+
 test "estimates follow the sessions, even if the file was edited by hand" with scenarios {
   in_example_school(() => {
     _ = output("record ann B1 pass --today 2027-01-05")
