@@ -309,6 +309,30 @@ test "a session is refused if the file's count can't go any higher" with scenari
   })
 }
 
+test "whatever numbers the file has, a session gets the next or is refused" (
+  first: Int,
+  second: Int,
+  last: Int,
+) with scenarios {
+  in_example_school(() => {
+    sessions = [first, second].map(number => {
+      `{"date": "2027-01-04", "exercise": "B1", "traffic": "light", "findings": {}, "number": `
+        + "{number}}"
+    })
+
+    rest = `"estimates": {}, "sign_offs": {}, "last_number": `
+    write_file("trainees/ann.json", `{"sessions": [` + "{sessions.join(", ")}], {rest}{last}}")
+    command = "record ann B3 fail --today 2027-01-05"
+    if first == second {
+      expect_error(command, 2, "trainees/ann.json is damaged: two sessions have the number {first}")
+    } else if max(max(first, second), last).checked_add(1) is some(number) {
+      expect output(command).starts_with("Recorded session {number}:")
+    } else {
+      expect_error(command, 1, no_numbers_left)
+    }
+  })
+}
+
 test "estimates follow the sessions, even if the file was edited by hand" with scenarios {
   in_example_school(() => {
     _ = output("record ann B1 pass --today 2027-01-05")
