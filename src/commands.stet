@@ -4,11 +4,11 @@ import time { Date }
 import ./advice
 import ./catalog { Catalog, Traffic }
 import ./estimate { Mark }
-import ./marking { Sheet }
+import ./marking { InvalidSheet, Sheet }
 import ./names { Id, Line }
 import ./progress
 import ./reasons
-import ./record { Entry, Record }
+import ./record { Entry, OutOfNumbers, Record }
 import ./report
 import ./school
 
@@ -76,8 +76,13 @@ pub fn record_session(
     refuse_if_later(record, today)
     if not options.again { refuse_if_entered(record, exercise.id, date) }
     before = copy record
-    record.enter(exercise, entry) catch invalid {
-      fail Refused { message: report.invalid_sheet(invalid, exercise) }
+    record.enter(exercise, entry) catch e {
+      message = match e {
+        InvalidSheet(invalid) => report.invalid_sheet(invalid, exercise)
+        OutOfNumbers(_) => "the record has run out of session numbers"
+      }
+
+      fail Refused { message }
     }
 
     "{report.entered(exercise, before, record, today)}\n{next_steps(catalog, record, today)}"

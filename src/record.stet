@@ -164,9 +164,11 @@ pub proof fn staying_away_never_helps(record: Record, skill: Str, today: Date, l
   }
 }
 
+pub data OutOfNumbers {}
+
 // Adds the session, and updates the estimates of the skills that it tested.
 pub fn Record.enter(edit self, exercise: Exercise, entry: Entry) {
-  claim succeeds == marking.fits(entry.sheet, exercise)
+  claim succeeds == (marking.fits(entry.sheet, exercise) and old @last_number < Int.max_value())
   claim if fails { identical(self, old self) }
   claim identical(@sign_offs, old @sign_offs)
   claim if succeeds {
@@ -209,7 +211,7 @@ pub fn Record.enter(edit self, exercise: Exercise, entry: Entry) {
     faded(replay(@history(skill).filter(seen => seen.date <= entry.date)), entry.date)
   })
 
-  @last_number += 1
+  @last_number = @last_number.checked_add(1) else fail OutOfNumbers {}
   @sessions.push(Session {
     number: @last_number,
     date: entry.date,
