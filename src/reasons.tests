@@ -36,6 +36,11 @@ test "it says when a pass wouldn't count" {
   expect words(record_of([(:a, 1, :pass), (:a, 1, :fail)]), 1).contains("a pass adds no success.")
 }
 
+test "an alternative that can't count today says so" {
+  expect words(record_of([(:a, 1, :pass)]), 1)
+    .ends_with("Or, on another day: ab, Drill (moderate traffic), to confirm a\n")
+}
+
 test "it says when a skill has faded" {
   record = record_of([(:ab, 1, :pass), (:ab_heavy, 2, :pass)])
   expect words(record, 92).contains("a is at 62%, and needs 85%: it was last passed in ab_heavy")
