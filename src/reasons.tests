@@ -1,6 +1,7 @@
 import ./catalog { Catalog }
+import ./estimate { Mark }
 import ./record { Record }
-import ./samples { day, record_of, small_school }
+import ./samples { DayNumber, Drill, Run, day, record_of, small_school }
 
 fn words(record: Record, on: Int, school: Catalog = small_school()) -> Text {
   next_exercise(
@@ -39,6 +40,35 @@ test "it says when a pass wouldn't count" {
 test "an alternative that can't count today says so" {
   expect words(record_of([(:a, 1, :pass)]), 1)
     .ends_with("Or, on another day: ab, Drill (moderate traffic), to confirm a\n")
+}
+
+fn successes_missing(record: Record, skill: Str) -> Int {
+  found = progress.standings(small_school(), record, day(6))
+      .first_where(standing => standing.skill.id == skill)
+    else panic("it's in the small school")
+  found.required - found.counted.size
+}
+
+// Each run is today or the day before, since only a success today can hold up another.
+test "a confirmation that's offered counts today, unless it says another day" (
+  runs: List<(Drill, Bool, Mark)>,
+) {
+  record = record_of(runs.map(((drill, is_today, result)) => {
+    number: DayNumber = if is_today { 6 } else { 5 }
+    (drill, number, result)
+  }))
+
+  for offer in words(record, 6).replace("\n  ", " ").lines() {
+    (heading, some(rest)) = offer.cut_text(" to confirm ") else continue
+    skill = rest[..1]
+    drill =
+      Drill.all.first_where(drill => heading.contains(": {drill},")) else panic("it names one")
+    var passed = copy record
+    Run { drill, day: 6, result: :pass }.enter_in(edit passed)
+    missing = successes_missing(record, skill)
+    is_wasted = missing > 0 and successes_missing(passed, skill) == missing
+    expect offer.contains("another day") == is_wasted
+  }
 }
 
 test "it says when a skill has faded" {
