@@ -22,7 +22,7 @@ trainees/ there. To try it, copy [example/catalog.json](example/catalog.json) to
       Of the open exercises that test it, B2 has the least else to go wrong: phraseology (68%).
       An unprompted pass would be success 1 of 3.
     Or: B3, Headings to the localizer (light traffic), to isolate vectoring
-    Or: B1, Radio drill (light traffic), to confirm phraseology
+    Or, on another day: B1, Radio drill (light traffic), to confirm phraseology
 
     Ready for sign-off: none
     $ trainee record ann B2 pass --today 2027-01-06 | tail -n 2

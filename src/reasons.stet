@@ -21,7 +21,9 @@ pub fn next_exercise(recommendations: [Recommendation], standings: [Standing]) -
   var shown = Set.of([best.exercise.id])
   for other in recommendations {
     if shown.size > alternatives_shown { break }
-    if shown.add(other.exercise.id) { text.add("Or: {heading(other)}\n") }
+    if not shown.add(other.exercise.id) { continue }
+    must_wait = other.purpose is :confirm and other.gain is :another_day
+    text.add("{if must_wait { "Or, on another day" } else { "Or" }}: {heading(other)}\n")
   }
 
   text
