@@ -49,6 +49,23 @@ test "a catalog that's missing or wrong stops the command" with scenarios {
   })
 }
 
+test "every command tells the wrong folder from a trainee who isn't enrolled" with scenarios {
+  in_example_school(() => {
+    command = each(
+      "record bob B1 pass",
+      "next bob",
+      "status bob",
+      "sign-off bob scanning --by Ruiz",
+      "withdraw bob scanning",
+      "history bob",
+      "remove bob 1",
+    )
+
+    expect_error(command, 1, "bob isn't enrolled")
+    expect_error("{command} --school nowhere", 2, "nowhere/catalog.json: no such file or folder")
+  })
+}
+
 test "sessions are saved, and the history lists them by date" with scenarios {
   in_example_school(() => {
     expect output("history ann") == "No sessions yet.\n"
