@@ -15,7 +15,7 @@ pub type EnrollmentError = not_enrolled(Id) | already_enrolled(Id)
 pub fn local_date() -> Date { zone.local(system.time_zone()).to_local(Clock.now()).date }
 
 pub fn read_catalog(folder: Path) -> Catalog {
-  catalog.parse(io.read_text("{folder}/catalog.json")) catch catalog.InvalidCatalog(invalid) {
+  catalog.parse(io.read_text(catalog_path(folder))) catch catalog.InvalidCatalog(invalid) {
     fail UnreadableFile { message: "catalog.json: {invalid.message}" }
   }
 }
@@ -31,11 +31,7 @@ pub fn enroll(folder: Path, trainee: Id) {
 }
 
 pub fn read_record(folder: Path, trainee: Id) -> Record {
-  saved = io.read(record_path(folder, trainee)) catch io.Error { reason: :missing, .. } {
-    fail EnrollmentError.not_enrolled(trainee)
-  }
-
-  decode(trainee, saved)
+  decode(trainee, io.read(existing_record_path(folder, trainee)))
 }
 
 // Makes the change while other runs wait, and returns its report once it's saved. If the change
@@ -45,8 +41,7 @@ pub fn change_record<E>(
   trainee: Id,
   change: pure fn(edit Record) -> Text fails E,
 ) -> Text {
-  path = record_path(folder, trainee)
-  if not io.exists(path) { fail EnrollmentError.not_enrolled(trainee) }
+  path = existing_record_path(folder, trainee)
   var report = ""
   io.update(path, saved => {
     var record = decode(trainee, saved else fail EnrollmentError.not_enrolled(trainee))
@@ -57,7 +52,17 @@ pub fn change_record<E>(
   report
 }
 
+fn catalog_path(folder: Path) -> Path { "{folder}/catalog.json" }
+
 fn record_path(folder: Path, trainee: Id) -> Path { "{folder}/trainees/{trainee}.json" }
+
+// If the catalog is missing too, the fault is with the folder and not with the trainee's name.
+fn existing_record_path(folder: Path, trainee: Id) -> Path {
+  path = record_path(folder, trainee)
+  if io.exists(path) { return path }
+  if not io.exists(catalog_path(folder)) { fail io.error(catalog_path(folder), :missing) }
+  fail EnrollmentError.not_enrolled(trainee)
+}
 
 fn encode(take record: Record) -> Text { json.pretty(json.encode(record.into_saved())) + "\n" }
 
