@@ -28,3 +28,17 @@ expect 0 "B1 on $(date +%Y-)" record ann B1 pass
 for _ in $(seq 20); do "$PROGRAM" record ann B4 fail --again > /dev/null & done
 wait
 [ "$("$PROGRAM" history ann | grep '^session' | cut -d: -f1 | sort -u | wc -l)" -eq 21 ]
+
+# A school may link to a catalog and to records that are kept elsewhere. Naming its folder has to
+# work as running in it does.
+mkdir linked
+ln -s ../catalog.json ../trainees linked
+(cd linked && expect 0 'Recorded session 22' record ann B2 pass)
+expect 0 'Recorded session 23' record ann B3 pass --school linked
+expect 0 'Enrolled bob' enroll bob --school linked
+expect 0 'No sessions yet' history bob
+
+# The limits also have to let the first enrollment make trainees/.
+mkdir fresh
+cp catalog.json fresh
+expect 0 'Enrolled cy' enroll cy --school "$PWD/fresh/"
