@@ -80,14 +80,15 @@ Proved, for the functions that make these decisions and for any record that has 
   ready unless it gives that skill an unprompted pass, and then it can't lower the estimate. Staying
   away never raises an estimate.
 - **Marks.** A session that's entered has every mark that the instructor gave, none for a skill that
-  it didn't test, and a number that no other session has. Only removing takes a session out, and it
-  takes just the one asked for. Nothing alters a session or reorders them.
+  it didn't test, and a new number. No two sessions in a record have one number. Only removing takes a
+  session out, and it takes just the one asked for. Nothing alters a session or reorders them.
 - **Sign-offs.** Signing off succeeds exactly when the skill is ready, and stores the instructor, the
   day and the sessions that earned it. Those can't be removed while it stands. Nothing else makes a
   sign-off, and only withdrawing that skill's takes one away.
 
-The compiler also checks that each of those four changes is made only by its own command, and that
-files are only written by enrolling a trainee or saving a changed record.
+It's also proved that each of those four changes is made only when its own command was typed, and that
+`check`, `next`, `status` and `history` write nothing. The compiler checks that files are only written
+by enrolling a trainee or saving a changed record.
 
 Where the proofs stop:
 - They take a skill's share of the blame as it was stored. It comes from the other skills' estimates

@@ -12,9 +12,10 @@ import ./record { Record }
 import ./school
 
 // A record's own claims say what each change does. These say that there's no way around them: each
-// change has one command, and no command can swap a saved record for another.
+// change has one command, which can't get hold of any record but the one that it's changing.
 claim never uses files except [files.read, school.enroll, school.change_record]
 claim never uses Record.new except [school.enroll]
+claim never uses school.read_record except [commands.next, commands.status, commands.history]
 claim never uses Record.from_saved except [school.read_record, school.change_record]
 claim never uses Record.enter except [commands.record_session]
 claim never uses Record.remove except [commands.remove]
@@ -53,6 +54,16 @@ Options is cli.Cli {
 }
 
 fn run(options: Options) -> Text {
+  // No command makes another's change, even by calling that command's function.
+  claim if options.command is not :enroll(..) { school.enroll never called }
+  claim if options.command is not :record(..) { Record.enter never called }
+  claim if options.command is not :remove(..) { Record.remove never called }
+  claim if options.command is not :sign_off(..) { Record.sign_off never called }
+  claim if options.command is not :withdraw(..) { Record.withdraw never called }
+  claim if options.command is :check | :enroll(..) | :next(..) | :status(..) | :history(..) {
+    school.change_record never called
+  }
+
   folder = options.school?.path() else "."
   today = options.today else school.local_date()
   match options.command {
