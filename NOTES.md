@@ -1,6 +1,11 @@
 # Notes
 
 ## Open questions
+- **Should refreshing always come before progress?** It does now, so a trainee who passes everything
+  but trains seldom is told to refresh for ever, and is never finished. With a session every 30 days,
+  that happens in the example after 5 of its 6 skills. With one a week, and light exercises of one
+  skill each, it happens after 9 skills. The alternative is to take turns between refreshing and the
+  other work, and to let some signed-off skills stay rusty.
 - **What does "on different exercises and days" mean?** We take the strict reading: no two of the
   successes that count share an exercise, and no two share a day. Passing A, B and C on Monday, and
   C again on Tuesday and Wednesday, makes two successes and not three.
@@ -13,7 +18,18 @@
   recommended, but it did happen, so we record it with a note, and it counts.
 - **May a failure at one skill spare another later on?** A skill that's known to be weak takes most of
   the blame for a later mixed failure, so the others end up higher than if it hadn't been failed. We
-  read rules 3 and 4 as being about what entering a session does, and allow that.
+  read rules 3 and 4 as being about what entering a session does, and allow that. In the example,
+  `B4 fail --pass phraseology` leaves scanning at 23%, or at 26% if vectoring was failed in B3, which
+  never tests scanning. Removing that B3 doesn't take the difference back. It adds no success, but it
+  can decide whether a skill is at 85%. The alternative is to share blame equally, which would cost a
+  strong skill as much as a weak one.
+- **Is a skill's own pass unprompted if the exercise was prompted?** `B1 prompted --pass phraseology`
+  counts as a success, though B1 tests nothing else, and the record keeps no trace of the prompt. The
+  alternative is to refuse a poor result when every tested skill is marked `--pass`.
+- **Should the program guard against its own users?** `sign-off --today` with an old date signs off a
+  skill that has since faded, and backdates the sign-off. A sign-off that's written into the file by
+  hand opens exercises, even with no sessions behind it. We trust whoever may write to the folder. The
+  alternative is to refuse both, which would leave no way to credit a trainee who transfers in.
 - **Are the model's numbers right for this school?** The brief gives none. Those in
   src/estimate.stet are our judgment, and haven't been fitted to any trainees' results.
 
@@ -54,4 +70,5 @@
 - `check` only warns of a skill that could never be signed off. Any other mistake in the catalog,
   even an unknown field, stops every command that reads it.
 - Ids are case-sensitive, and have only letters, digits and `- _ .`, starting with a letter or digit.
+  A combining mark isn't a letter, so most names in Hindi or Thai need an id in other letters.
 - There are no accounts. `--by` is taken on trust, and the folder's permissions decide who may write.

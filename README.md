@@ -79,9 +79,10 @@ Proved, for the functions that make these decisions and for any record that has 
 - **Setbacks.** However late a session is entered, it can't raise a skill's estimate or make the skill
   ready unless it gives that skill an unprompted pass, and then it can't lower the estimate. Staying
   away never raises an estimate.
-- **Marks.** A session that's entered has every mark that the instructor gave, none for a skill that
-  it didn't test, and a new number. No two sessions in a record have one number. Only removing takes a
-  session out, and it takes just the one asked for. Nothing alters a session or reorders them.
+- **Marks.** A session that's entered has the mark that the instructor gave each skill, none for a
+  skill that it didn't test, and a new number. (The overall result is only kept as the marks of the
+  skills that take it.) No two sessions in a record have one number. Only removing takes a session out,
+  and it takes just the one asked for. Nothing alters a session or reorders them.
 - **Sign-offs.** Signing off succeeds exactly when the skill is ready, and stores the instructor, the
   day and the sessions that earned it. Those can't be removed while it stands. Nothing else makes a
   sign-off, and only withdrawing that skill's takes one away.
@@ -96,7 +97,7 @@ Where the proofs stop:
 - They use the program's own arithmetic for one mark. They show that it moves an estimate the right
   way, and not that it moves it by the right amount.
 - They believe the sessions and sign-offs in the file, so a mark or a sign-off that's written there by
-  hand isn't questioned.
+  hand isn't questioned, unless it repeats a session's number.
 - They say nothing of a call that panics, as asking for an estimate before the skill's latest session
   would. The commands refuse such a day first, which is only tested.
 
@@ -104,7 +105,9 @@ Only tested:
 - The estimates' values and the sharing of blame. They're compared, along with every skill's standing,
   with a plain model in src/model.tests that shares no code with them.
 - The choice and order of the recommendations, and that there is one whenever it would help. Simulated
-  trainees finish any catalog that can be finished, and have a hidden weakness found in the example.
+  trainees who pass an exercise every day finish any catalog of four skills that can be finished, and
+  others have a hidden weakness found in the example. One who trains too seldom to keep the signed-off
+  skills fresh is only ever told to refresh them.
 - Reading the command line and the catalog, passing them to the functions above, turning a record into
   JSON and back, today's date, and all that's printed.
 - That a change is saved whole or not at all through a crash, a power cut or a disk failure, that a
