@@ -59,12 +59,13 @@ test "a weak skill is never passed over while an open exercise tests it" (runs: 
   expect (first.purpose, record.estimate_on(first.focus, day(6))) == (:isolate, weakest.estimate)
 }
 
-// A trainee runs the recommended exercise each day, and fails those that test the weak skill. The
-// instructor gives only the overall result, and signs off whatever is put forward.
-fn follow_advice(catalog: Catalog, days: Int, weak_skill: Str = "") -> Record {
+// A trainee runs the recommended exercise every `gap` days, and fails those that test the weak
+// skill. The instructor gives only the overall result, and signs off whatever is put forward.
+fn follow_advice(catalog: Catalog, sessions: Int, weak_skill: Str = "", gap: Int = 1) -> Record {
   var record = Record.new()
-  for number in 1..=days {
-    next = recommend(catalog, record, day(number)).first() else break
+  for done in 0..sessions {
+    today = day(1 + done * gap)
+    next = recommend(catalog, record, today).first() else break
     result: Mark = if next.exercise.skills.any(skill => skill == weak_skill) {
       :fail
     } else {
@@ -72,12 +73,12 @@ fn follow_advice(catalog: Catalog, days: Int, weak_skill: Str = "") -> Record {
     }
 
     record.enter(next.exercise, Entry {
-      date: day(number),
+      date: today,
       traffic: next.exercise.traffic,
       sheet: Sheet { result },
     })
 
-    sign_off_all_ready(catalog, edit record, day(number))
+    sign_off_all_ready(catalog, edit record, today)
   }
 
   record
@@ -91,6 +92,10 @@ test "a hidden weakness is found from overall results alone" {
   record = follow_advice(school, 30, weak)
   expect recommend(school, record, day(30))[0].focus == weak
   expect school.skills.min_by(skill => record.estimate_on(skill.id, day(30)))?.id == weak
+}
+
+test "a trainee who passes a session every 30 days finishes the example" {
+  expect follow_advice(catalog.parse(example.utf8_lossy()), 150, gap: 30).sign_offs.size == 6
 }
 
 type Topic = p | q | r | s
