@@ -5,7 +5,7 @@ import ./catalog { Catalog, Exercise }
 import ./estimate { Chance, Estimate }
 import ./names { Id }
 import ./progress { Standing }
-import ./record { Record }
+import ./record { Record, apart_from, estimate_by, is_latest, observed }
 import ./successes { Success }
 
 // A skill that's signed off is refreshed once its estimate is under this.
@@ -34,6 +34,19 @@ table urgency(purpose: Purpose, gain: Gain) -> Int {
   :introduce | _            => 3
 }
 
+// The latest session marked a skill that was signed off on an earlier day, and that was under 60%
+// just before the session.
+spec fn ends_with_refresh(record: Record) -> Bool {
+  any at, session in record.sessions {
+    is_latest(at, record.sessions) and any skill, _ in session.findings {
+      earlier = apart_from(session.number, observed(record.sessions, skill))
+      record.sign_offs.get(skill) is some(sign_off)
+        and sign_off.date < session.date
+        and estimate_by(time.epoch_day(session.date), earlier) < 600_000
+    }
+  }
+}
+
 // The best exercise for each skill that needs one, with the most urgent first.
 pub fn recommend(catalog: Catalog, record: Record, today: Date) -> List<Recommendation> {
   claim every each in result { catalog.exercises.has(each.exercise) }
@@ -41,6 +54,24 @@ pub fn recommend(catalog: Catalog, record: Record, today: Date) -> List<Recommen
   claim every each in result {
     every skill in each.exercise.prerequisites {
       record.sign_offs.get(skill) is some(sign_off) and sign_off.date <= today
+    }
+  }
+
+  // Refreshing never holds up a confirmation that could be run today.
+  claim every at, first in result {
+    every later in result[at..] {
+      if first.purpose is :refresh and later.purpose is :confirm { later.gain is :another_day }
+    }
+  }
+
+  // It takes turns with the new skills, so neither shuts the other out.
+  claim every at, first in result {
+    every later in result[at..] {
+      match (first.purpose, later.purpose) {
+        (:refresh, :introduce) => not ends_with_refresh(record)
+        (:introduce, :refresh) => ends_with_refresh(record)
+        else => true
+      }
     }
   }
 

@@ -119,3 +119,22 @@ test "in any catalog, a trainee who always passes gets every skill that isn't a 
   record = follow_advice(school, 20)
   expect skills.filter(skill => not record.sign_offs.has(skill.id)) == school.dead_ends()
 }
+
+type Gap = Int where 1 <= it <= 30
+type Length = Int where 1 <= it <= 12
+
+// A light exercise does the least for a skill, and one of a single skill keeps no other fresh.
+test "however many skills there are to keep fresh, a trainee who always passes finishes" (
+  length: Length,
+  gap: Gap,
+  traffic: Traffic,
+) {
+  skills =
+    List.filled_by(length, at => Skill { id: id_of("s{at}"), title: "Skill", successes: none })
+  exercises = List.filled_by(2 * length, at => {
+    Exercise { id: id_of("E{at}"), title: "Drill", traffic, skills: [skills[at / 2].id] }
+  })
+
+  record = follow_advice(Catalog { successes: 2, skills, exercises }, 5 * length, gap: gap)
+  expect record.sign_offs.size == length
+}

@@ -7,6 +7,17 @@ pub spec fn observed(sessions: [Session], skill: Str) -> [Observation] {
   sessions.filter_map(session => session.observation(skill))
 }
 
+pub spec fn apart_from(session: Int, marks: [Observation]) -> [Observation] {
+  marks.filter(seen => seen.session != session)
+}
+
+// By date, and then by order of entry.
+pub spec fn is_latest(at: Int, sessions: [Session]) -> Bool {
+  0 <= at < sessions.size and every other, session in sessions {
+    session.date < sessions[at].date or (session.date == sessions[at].date and other <= at)
+  }
+}
+
 // What an estimate should be at the end of a day. It fades each night, and then that day's marks
 // revise it, in the order they were entered.
 pub spec fn estimate_by(day: Int, marks: [Observation]) -> Estimate {
