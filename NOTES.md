@@ -1,11 +1,11 @@
 # Notes
 
 ## Open questions
-- **Should refreshing always come before progress?** It does now, so a trainee who passes everything
-  but trains seldom is told to refresh for ever, and is never finished. With a session every 30 days,
-  that happens in the example after 5 of its 6 skills. With one a week, and light exercises of one
-  skill each, it happens after 9 skills. The alternative is to take turns between refreshing and the
-  other work, and to let some signed-off skills stay rusty.
+- **What should a trainee be told who trains too seldom to reach 85%?** A skill can fade between
+  sessions by as much as a pass adds, and is then confirmed for ever, ahead of refreshes and new
+  skills. The example is finished with a session every 60 days, but at 90 its first skill never is.
+  With only light exercises, that happens at 60 days. The alternative is to choose heavier traffic
+  for such a skill, or to say that it needs sessions closer together.
 - **What does "on different exercises and days" mean?** We take the strict reading: no two of the
   successes that count share an exercise, and no two share a day. Passing A, B and C on Monday, and
   C again on Tuesday and Wednesday, makes two successes and not three.
@@ -42,6 +42,8 @@
 5. Only an instructor signs a skill off, and only when it has been put forward.
 6. Marks that were accepted are never lost, even in a crash or when two instructors enter them at
    once, and a command that's refused changes nothing.
+7. Refreshing never comes ahead of a confirmation that needn't wait, or, straight after a refresh,
+   ahead of a new skill.
 
 ## Other rules that a user would notice
 - A session keeps the skills and the traffic that it had when it was entered. Editing the catalog
@@ -60,6 +62,9 @@
 - A skill's own mark stands even if it disagrees with the exercise's result.
 - A confirmation that couldn't count until another day is recommended last, and says so. One that
   could never count isn't recommended.
+- A session was a refresh if it gave any mark to a skill whose standing sign-off is dated before that
+  session's day, and whose estimate on that day, just before the session, was under 60%. Whether it
+  was recommended doesn't matter.
 - A sign-off lasts until it's withdrawn, however the estimate falls. Withdrawing one closes the
   exercises that need it, and leaves the other sign-offs alone.
 - An estimate under 30% doesn't fade. Percentages are rounded down.

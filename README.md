@@ -62,9 +62,11 @@ but the report couldn't be printed.
 - Without practice, an estimate fades halfway back to 30% every 90 days.
 - A skill is ready once it has its successes, its latest mark is an unprompted pass, and its estimate
   is at least 85%.
-- It recommends, in this order: isolating a skill that's under 85% after a poor mark, refreshing one
-  that's signed off but under 60%, confirming progress, and introducing a new skill. The lowest
-  estimate goes first. Then it picks the open exercise whose other skills are likeliest to go well.
+- It recommends, in this order: isolating a skill that's under 85% after a poor mark, confirming
+  progress, refreshing a skill that's signed off but under 60%, introducing a new skill, and a
+  confirmation that has to wait for another day. If the latest session was a refresh, introducing
+  comes before refreshing. The lowest estimate goes first. Then it picks the open exercise whose other
+  skills are likeliest to go well.
 
 ## What's proved, and what's tested
 Proved, for the functions that make these decisions and for any record that has been read:
@@ -73,6 +75,9 @@ Proved, for the functions that make these decisions and for any record that has 
   passes, no two of which share an exercise or a day. If there's such a set of passes, it's found.
 - **Prerequisites.** Every exercise that's recommended is in the catalog, and all its prerequisites
   were signed off on or before that day.
+- **Refreshing.** Among the recommendations, no refresh comes ahead of a confirmation, unless that's
+  marked for another day. Refreshes come after the new skills if the latest session was a refresh, and
+  before them if it wasn't.
 - **Estimates.** A skill's estimate is what its own marks give, by date and then in the order they were
   entered, with a night's fading between days. That holds after every change and every read, whatever
   estimates the file had. Entering or removing a session doesn't move a skill that it didn't test.
@@ -104,10 +109,11 @@ Where the proofs stop:
 Only tested:
 - The estimates' values and the sharing of blame. They're compared, along with every skill's standing,
   with a plain model in src/model.tests that shares no code with them.
-- The choice and order of the recommendations, and that there is one whenever it would help. Simulated
-  trainees who pass an exercise every day finish any catalog of four skills that can be finished, and
-  others have a hidden weakness found in the example. One who trains too seldom to keep the signed-off
-  skills fresh is only ever told to refresh them.
+- The choice of the recommendations and their purposes, which must wait for another day, the rest of
+  their order, and that there is one whenever it would help. Simulated trainees who pass an exercise
+  every day finish any catalog of four skills that can be finished, and others have a hidden weakness
+  found in the example. With a session every 30 days, they finish the example, and catalogs of up to
+  12 skills that are tested one at a time. One who trains far less often may never reach 85%.
 - Reading the command line and the catalog, passing them to the functions above, turning a record into
   JSON and back, today's date, and all that's printed.
 - That a change is saved whole or not at all through a crash, a power cut or a disk failure, that a

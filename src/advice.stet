@@ -26,12 +26,14 @@ pub data Recommendation {
 }
 
 // Lower comes first.
-table urgency(purpose: Purpose, gain: Gain) -> Int {
-  :isolate   | _            => 0
-  :refresh   | _            => 1
-  :confirm   | :another_day => 4
-  :confirm   | _            => 2
-  :introduce | _            => 3
+table urgency(purpose: Purpose, gain: Gain, just_refreshed: Bool) -> Int {
+  :isolate   | _            | _     => 0
+  :confirm   | :another_day | _     => 4
+  :confirm   | _            | _     => 1
+  :refresh   | _            | false => 2
+  :introduce | _            | false => 3
+  :introduce | _            | true  => 2
+  :refresh   | _            | true  => 3
 }
 
 // The latest session marked a skill that was signed off on an earlier day, and that was under 60%
@@ -78,6 +80,7 @@ pub fn recommend(catalog: Catalog, record: Record, today: Date) -> List<Recommen
   standings = progress.standings(catalog, record, today)
   estimates = Map.of(standings, standing => (standing.skill.id, standing.estimate))
   last_runs = last_runs_in(record)
+  just_refreshed = latest_was_refresh(record)
   open = catalog.exercises.filter(exercise => progress.is_open(exercise, record, today))
 
   // Every recommendation is chosen from these.
@@ -89,8 +92,27 @@ pub fn recommend(catalog: Catalog, record: Record, today: Date) -> List<Recommen
 
   standings
     .filter_map(standing => best_for(standing, open, estimates, last_runs, today))
-    .sorted_by(each => (urgency(each.purpose, each.gain), estimates[each.focus], -each.others))
+    .sorted_by(
+      each => (
+        urgency(each.purpose, each.gain, just_refreshed),
+        estimates[each.focus],
+        -each.others,
+      )
+    )
 }
+
+fn latest_was_refresh(record: Record) -> Bool {
+  claim result == ends_with_refresh(record)
+
+  latest = record.latest_session() else return false
+  latest.findings.any((skill, _) => {
+    record.sign_offs.get(skill) is some(sign_off)
+      and sign_off.date < latest.date
+      and is_rusty(record.estimate_before(latest, skill))
+  })
+}
+
+fn is_rusty(chance: Estimate) -> Bool { estimate.percent(chance) < rusty_percent }
 
 fn purpose_for(standing: Standing) -> Purpose? {
   latest = standing.latest else return :introduce
@@ -100,7 +122,7 @@ fn purpose_for(standing: Standing) -> Purpose? {
 
   match standing.stage {
     :not_tested | :in_doubt | :short | :not_secure => :confirm
-    :signed_off(_) if estimate.percent(standing.estimate) < rusty_percent => :refresh
+    :signed_off(_) if is_rusty(standing.estimate) => :refresh
     :signed_off(_) | :ready => none
   }
 }

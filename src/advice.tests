@@ -35,7 +35,7 @@ test "a sign-off opens exercises, and being ready doesn't" {
   expect advice_for(record, 3) == ["confirm b: b"]
   sign_off_all_ready(small_school(), edit record, day(3))
   expect advice_for(record, 3) == ["confirm b: b", "introduce c: ac"]
-  expect advice_for(record, 200) == ["refresh a: a", "confirm b: b", "introduce c: ac"]
+  expect advice_for(record, 200) == ["confirm b: b", "refresh a: a", "introduce c: ac"]
 }
 
 test "a withdrawal closes the exercises that needed it, and keeps the other sign-offs" {
@@ -45,6 +45,55 @@ test "a withdrawal closes the exercises that needed it, and keeps the other sign
   expect record.withdraw("a") is not none
   expect advice_for(record, 3).is_empty()
   expect record.sign_offs.keys() == ["b"]
+}
+
+// By day 200, a and b are under 60%, and c is still to be introduced.
+fn with_two_signed_off() -> Record {
+  var record = record_of([(:ab, 1, :pass), (:ab_heavy, 2, :pass)])
+  sign_off_all_ready(small_school(), edit record, day(2))
+  record
+}
+
+fn run_on(edit record: Record, drill: Drill, on: Int, result: Mark, traffic: Traffic = :moderate) {
+  record.enter(drill.exercise(), Entry { date: day(on), traffic, sheet: Sheet { result } })
+}
+
+test "a new skill comes first only while the latest session was a refresh" {
+  var record = with_two_signed_off()
+  expect advice_for(record, 200) == ["refresh a: a", "refresh b: b", "introduce c: ac"]
+  run_on(edit record, :a, 200, :pass)
+  expect advice_for(record, 200) == ["introduce c: ac", "refresh b: b"]
+
+  // This is entered last, but it isn't the latest.
+  run_on(edit record, :a, 3, :pass)
+  expect advice_for(record, 200) == ["introduce c: ac", "refresh b: b"]
+
+  // This is the latest of its day, and a was already over 60%.
+  run_on(edit record, :a, 200, :pass)
+  expect advice_for(record, 200) == ["refresh b: b", "introduce c: ac"]
+}
+
+test "a refresh counts whatever its mark" {
+  var record = with_two_signed_off()
+  run_on(edit record, :b, 200, each(:prompted, :fail))
+  expect advice_for(record, 200) == ["isolate b: b", "introduce c: ac", "refresh a: a"]
+}
+
+test "a session is a refresh by the estimate on its own day" {
+  var record = with_two_signed_off()
+  expect [101, 102].map(on => estimate.percent(record.estimate_on("a", day(on)))) == [60, 59]
+  (on, first) = each((101, "refresh b: b"), (102, "introduce c: ac"))
+  run_on(edit record, :a, on, :pass)
+  expect advice_for(record, 110)[0] == first
+}
+
+test "a session is a refresh only if a sign-off from an earlier day still stands" {
+  var record = with_two_signed_off()
+  run_on(edit record, :a, 200, :pass, :heavy)
+  expect advice_for(record, 200) == ["introduce c: ac", "refresh b: b"]
+  _ = record.withdraw("a")
+  sign_off_all_ready(small_school(), edit record, day(200))
+  expect advice_for(record, 200) == ["refresh b: b", "introduce c: ac"]
 }
 
 test "a weak skill is never passed over while an open exercise tests it" (runs: List<Run>) {

@@ -74,7 +74,7 @@ test "a confirmation that's offered counts today, unless it says another day" (
 test "it says when a skill has faded" {
   record = record_of([(:ab, 1, :pass), (:ab_heavy, 2, :pass)])
   expect words(record, 92).contains("a is at 62%, and needs 85%: it was last passed in ab_heavy")
-  expect words(with_signed_off(record, [0], 2), 200).contains("a is signed off, but is at 44%")
+  expect words(with_signed_off(record, [0, 1], 2), 200).contains("a is signed off, but is at 44%")
 }
 
 test "it names the prerequisites that were met" {

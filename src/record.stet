@@ -151,6 +151,30 @@ pub fn Record.estimate_on(self, skill: Str, date: Date) -> Estimate {
   faded(@estimates.get(skill), date)
 }
 
+pub fn Record.latest_session(self) -> read Session? {
+  claim (result is none) == @sessions.is_empty()
+  claim if result is some(latest) {
+    any at, session in @sessions { is_latest(at, @sessions) and identical(session, latest) }
+  }
+
+  last_date = (try @sessions.max_by(session => session.date)).date
+  @sessions.last_where(session => session.date == last_date)
+}
+
+// The skill's estimate on the day of the latest session, just before that session.
+pub fn Record.estimate_before(self, latest: Session, skill: Str) -> Estimate {
+  proved require every session in @sessions { session.date <= latest.date }
+  spec day = time.epoch_day(latest.date)
+  claim result == estimate_by(day, apart_from(latest.number, observed(@sessions, skill)))
+
+  earlier = @history(skill).filter(seen => seen.session != latest.number)
+  proof time.epoch_day_round_trip(latest.date)
+  proof leaving_out_keeps_days(latest.number, @history(skill), observed(@sessions, skill))
+  proof same_days(day, earlier, apart_from(latest.number, observed(@sessions, skill)))
+  proof only_fades(replay(earlier), earlier, day)
+  faded(replay(earlier), latest.date)
+}
+
 pub proof fn staying_away_never_helps(record: Record, skill: Str, today: Date, later: Date) {
   require none_after(today, observed(record.sessions, skill)), today <= later
   claim record.estimate_on(skill, later) <= record.estimate_on(skill, today)

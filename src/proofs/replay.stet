@@ -177,3 +177,22 @@ proof fn insertion_keeps_day(marks: [Observation], day: Int) {
 proof fn marks_on_join(day: Int, a: [Observation], b: [Observation]) {
   claim identical(marks_on(day, a + b), marks_on(day, a) + marks_on(day, b))
 }
+
+proof fn leaving_out_keeps_days(session: Int, a: [Observation], b: [Observation]) {
+  require has_same_days(a, b)
+  claim every day in first_day..=last_day {
+    identical(marks_on(day, apart_from(session, a)), marks_on(day, apart_from(session, b)))
+  } by {
+    leaving_out_on_day(session, day, a)
+    leaving_out_on_day(session, day, b)
+  }
+}
+
+proof fn leaving_out_on_day(session: Int, day: Int, marks: [Observation]) {
+  claim identical(
+    marks_on(day, apart_from(session, marks)),
+    apart_from(session, marks_on(day, marks)),
+  )
+
+  if marks.size > 0 { leaving_out_on_day(session, day, marks[..marks.size - 1]) }
+}
