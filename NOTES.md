@@ -65,6 +65,8 @@
 - A session was a refresh if it gave any mark to a skill whose standing sign-off is dated before that
   session's day, and whose estimate on that day, just before the session, was under 60%. Whether it
   was recommended doesn't matter.
+- `next` and `record` name every signed-off skill that's under 60% today, in the catalog's order, on
+  a line above the ready list. That includes one that's being isolated, or has no open exercise.
 - A sign-off lasts until it's withdrawn, however the estimate falls. Withdrawing one closes the
   exercises that need it, and leaves the other sign-offs alone.
 - An estimate under 30% doesn't fade. Percentages are rounded down.

@@ -38,7 +38,7 @@ trainees/ there. To try it, copy [example/catalog.json](example/catalog.json) to
 | `check` | Looks for mistakes in the catalog, and for skills that could never be signed off |
 | `enroll TRAINEE` | Starts a record |
 | `record TRAINEE EXERCISE RESULT` | Enters a session. The result is `pass` (unprompted), `prompted` or `fail` |
-| `next TRAINEE` | Recommends an exercise, and lists the skills that are ready |
+| `next TRAINEE` | Recommends an exercise, and lists the skills that are due for a refresh or ready for sign-off |
 | `status TRAINEE` | Shows each skill's estimate and successes |
 | `sign-off TRAINEE SKILL --by NAME` | Signs off a skill that's ready. `withdraw TRAINEE SKILL` takes that back |
 | `history TRAINEE` | Lists the sessions. `remove TRAINEE SESSION` takes out one that was a mistake |

@@ -112,6 +112,11 @@ fn latest_was_refresh(record: Record) -> Bool {
   })
 }
 
+// In the standings' order, whether or not an open exercise could refresh them.
+pub fn due_for_refresh(standings: [Standing]) -> List<Standing> {
+  standings.filter(standing => standing.stage is :signed_off(_) and is_rusty(standing.estimate))
+}
+
 fn is_rusty(chance: Estimate) -> Bool { estimate.percent(chance) < rusty_percent }
 
 fn purpose_for(standing: Standing) -> Purpose? {

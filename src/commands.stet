@@ -143,7 +143,8 @@ pub fn remove(folder: Path, trainee: Id, number: Int) -> Text {
 fn next_steps(catalog: Catalog, record: Record, today: Date) -> Text {
   standings = progress.standings(catalog, record, today)
   exercise = reasons.next_exercise(advice.recommend(catalog, record, today), standings)
-  "{exercise}\n{report.ready_list(standings)}"
+  refreshes = report.refresh_list(advice.due_for_refresh(standings))
+  "{exercise}{refreshes}\n{report.ready_list(standings)}"
 }
 
 // A record from the future means that a clock or a date was wrong, so no estimate can be trusted.

@@ -157,6 +157,91 @@ test "next gives the exercise with its reasons, and the skills that are ready" w
   })
 }
 
+const radar_school = """
+  \{"successes": 2,
+   "skills": [\{"id": "radio", "title": "Radio"}, \{"id": "scan", "title": "Scanning"}, \{"id": "vector", "title": "Vectoring"}],
+   "exercises": [
+    \{"id": "R1", "title": "Readbacks", "traffic": "light", "skills": ["radio"]},
+    \{"id": "R2", "title": "Busy frequency", "traffic": "moderate", "skills": ["radio"]},
+    \{"id": "S1", "title": "Overflights", "traffic": "light", "skills": ["scan"]},
+    \{"id": "S2", "title": "Departures", "traffic": "moderate", "skills": ["scan"]},
+    \{"id": "V1", "title": "Headings", "traffic": "light", "skills": ["vector"]},
+    \{"id": "V2", "title": "Weather", "traffic": "moderate", "skills": ["vector"]}]}
+  """
+
+// Radio and scan are signed off by February, and vector hasn't been tested.
+fn after_two_sign_offs(scene: fn()) {
+  scenarios.run(main, autostart: false, files: [("catalog.json", radar_school)], () => {
+    _ = output("enroll bo")
+    _ = output("record bo R1 pass --today 2026-01-05")
+    _ = output("record bo R2 pass --today 2026-01-06")
+    _ = output("sign-off bo radio --by Ruiz --today 2026-01-06")
+    _ = output("record bo S1 pass --today 2026-02-02")
+    _ = output("record bo S2 pass --today 2026-02-03")
+    _ = output("sign-off bo scan --by Ruiz --today 2026-02-03")
+    scene()
+  })
+}
+
+test "refreshes take turns with progress, and all that are due are listed" with scenarios {
+  after_two_sign_offs(() => {
+    expect output("next bo --today 2026-07-01") == """
+      Next: R1, Readbacks (light traffic), to refresh radio
+        radio is signed off, but is at 44%: it was last passed in R2 on 2026-01-06.
+        R1 tests it alone, so the result will be clear.
+      Or: S1, Overflights (light traffic), to refresh scan
+      Or: V1, Headings (light traffic), to introduce vector
+      Due for a refresh: radio (44%), scan (47%)
+
+      Ready for sign-off: none
+
+      """
+    expect output("record bo R1 pass --today 2026-07-01") == """
+      Recorded session 5: R1 on 2026-07-01, light traffic
+        radio  pass  44%  ->  68%
+
+      Next: V1, Headings (light traffic), to introduce vector
+        vector hasn't been tested yet.
+        V1 tests it alone, so the result will be clear.
+        An unprompted pass would be success 1 of 2.
+      Or: S1, Overflights (light traffic), to refresh scan
+      Due for a refresh: scan (47%)
+
+      Ready for sign-off: none
+
+      """
+    _ = output("record bo V1 pass --today 2026-07-08")
+    expect output("next bo --today 2026-08-07") == """
+      Next: V2, Weather (moderate traffic), to confirm vector
+        vector is at 50%: it was last passed in V1 on 2026-07-08.
+        V2 tests it alone, so the result will be clear.
+        An unprompted pass would be success 2 of 2.
+      Or: S1, Overflights (light traffic), to refresh scan
+      Or: R1, Readbacks (light traffic), to refresh radio
+      Due for a refresh: radio (59%), scan (43%)
+
+      Ready for sign-off: none
+
+      """
+  })
+}
+
+test "a skill is listed for a refresh even if none is recommended" with scenarios {
+  after_two_sign_offs(() => {
+    expect output("record bo S1 fail --today 2026-02-04")
+      .ends_with("to introduce vector\nDue for a refresh: scan (32%)\n\nReady for sign-off: none\n")
+    expect not output("status bo --today 2026-02-04").contains("refresh")
+    write_file(
+      "catalog.json",
+      `{"successes": 2, "skills": [{"id": "radio", "title": "Radio"}], "exercises": []}`,
+    )
+    nothing = "Next: nothing. Every skill is signed off.\n"
+    expect output("next bo --today 2026-03-26") == "{nothing}\nReady for sign-off: none\n"
+    expect output("next bo --today 2026-03-27")
+      == "{nothing}Due for a refresh: radio (59%)\n\nReady for sign-off: none\n"
+  })
+}
+
 test "only a skill that's ready can be signed off, and that can be withdrawn" with scenarios {
   in_example_school(() => {
     first_two_days()

@@ -88,6 +88,12 @@ pub fn stage_text(standing: Standing) -> Text {
   }
 }
 
+pub fn refresh_list(due: [Standing]) -> Text {
+  if due.is_empty() { return "" }
+  skills = due.map(standing => "{standing.skill.id} ({percent(standing.estimate)})")
+  "Due for a refresh: {skills.join(", ")}\n"
+}
+
 pub fn ready_list(standings: [Standing]) -> Text {
   ready = standings.filter(standing => standing.stage is :ready)
   if ready.is_empty() { return "Ready for sign-off: none\n" }
