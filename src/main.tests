@@ -355,6 +355,27 @@ test "marks that are refused change nothing" (bad: BadRecord) with scenarios {
   })
 }
 
+test "a poor result is refused if every tested skill is marked as passed" with scenarios {
+  in_example_school(() => {
+    all_passed = "every tested skill is marked as passed, so the result can't be"
+    expect_error(
+      "record ann B1 prompted --pass phraseology --today 2027-01-05",
+      1,
+      "{all_passed} prompted",
+    )
+    expect_error(
+      "record ann B3 fail --pass phraseology --untested vectoring --today 2027-01-05",
+      1,
+      "{all_passed} fail",
+    )
+    expect_error(
+      "record ann B1 fail --untested phraseology --today 2027-01-05",
+      1,
+      "no skill was tested, so there's nothing to record",
+    )
+  })
+}
+
 test "a record is never overwritten, even if it's damaged" with scenarios {
   in_example_school(() => {
     _ = output("record ann B1 pass --today 2027-01-05")
