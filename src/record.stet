@@ -213,6 +213,11 @@ pub fn Record.enter(edit self, exercise: Exercise, entry: Entry) {
       }
   }
 
+  // The result itself isn't saved, so a prompt or a failure has to show in some skill's mark.
+  claim if succeeds and entry.sheet.result is not :pass and @sessions.last() is some(added) {
+    any _, finding in added.findings { finding.mark is not :pass }
+  }
+
   claim every skill: Text {
     marking.was_tested(skill, exercise, entry.sheet)
       or @estimates.get(skill) == (old @estimates).get(skill)
