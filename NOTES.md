@@ -23,9 +23,6 @@
   never tests scanning. Removing that B3 doesn't take the difference back. It adds no success, but it
   can decide whether a skill is at 85%. The alternative is to share blame equally, which would cost a
   strong skill as much as a weak one.
-- **Is a skill's own pass unprompted if the exercise was prompted?** `B1 prompted --pass phraseology`
-  counts as a success, though B1 tests nothing else, and the record keeps no trace of the prompt. The
-  alternative is to refuse a poor result when every tested skill is marked `--pass`.
 - **Should the program guard against its own users?** `sign-off --today` with an old date signs off a
   skill that has since faded, and backdates the sign-off. A sign-off that's written into the file by
   hand opens exercises, even with no sessions behind it. We trust whoever may write to the folder. The
@@ -44,6 +41,7 @@
    once, and a command that's refused changes nothing.
 7. Refreshing never comes ahead of a confirmation that needn't wait, or, straight after a refresh,
    ahead of a new skill.
+8. A session entered as prompted or failed never gives every tested skill an unprompted success.
 
 ## Other rules that a user would notice
 - A session keeps the skills and the traffic that it had when it was entered. Editing the catalog
@@ -59,7 +57,8 @@
   prerequisites if it was run before that day.
 - A poor result counts as explained if any skill is marked `--fail`, or if the result is `prompted`
   and any skill is marked `--prompted`. The unmarked skills then get no mark at all.
-- A skill's own mark stands even if it disagrees with the exercise's result.
+- A skill's own mark stands even if it disagrees with the exercise's result, unless that has the
+  session refused under rule 8. Sessions that are already saved aren't checked for it.
 - A confirmation that couldn't count until another day is recommended last, and says so. One that
   could never count isn't recommended.
 - A session was a refresh if it gave any mark to a skill whose standing sign-off is dated before that

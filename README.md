@@ -45,8 +45,9 @@ trainees/ there. To try it, copy [example/catalog.json](example/catalog.json) to
 
 **Marks.** Give a skill its own mark with `--pass`, `--prompted` or `--fail`, or say that it never
 came up with `--untested`. The exercise's other skills take its result. They share the blame for a
-poor one, unless a skill's own mark already explains it. `record` also takes `--date`, `--traffic`,
-`--by`, and `--again` for a second run of an exercise on one day.
+poor one, unless a skill's own mark already explains it. A poor result is refused if every tested
+skill is marked `--pass`. `record` also takes `--date`, `--traffic`, `--by`, and `--again` for a second
+run of an exercise on one day.
 
 **The catalog** gives the `successes` that a skill needs, which a skill may override. Each exercise
 has its `traffic` (`light`, `moderate` or `heavy`), the `skills` that it tests, and any
@@ -86,8 +87,9 @@ Proved, for the functions that make these decisions and for any record that has 
   away never raises an estimate.
 - **Marks.** A session that's entered has the mark that the instructor gave each skill, none for a
   skill that it didn't test, and a new number. (The overall result is only kept as the marks of the
-  skills that take it.) No two sessions in a record have one number. Only removing takes a session out,
-  and it takes just the one asked for. Nothing alters a session or reorders them.
+  skills that take it.) One that's entered as prompted or failed has a poor mark for at least one
+  skill. No two sessions in a record have one number. Only removing takes a session out, and it takes
+  just the one asked for. Nothing alters a session or reorders them.
 - **Sign-offs.** Signing off succeeds exactly when the skill is ready, and stores the instructor, the
   day and the sessions that earned it. Those can't be removed while it stands. Nothing else makes a
   sign-off, and only withdrawing that skill's takes one away.

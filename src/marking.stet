@@ -19,14 +19,17 @@ pub data Finding { mark: Mark, others: Chance? = none }
 
 pub Finding is Json
 
-pub type InvalidSheet = not_in_exercise(Id) | marked_twice(Id) | nothing_tested
+pub type InvalidSheet = not_in_exercise(Id) | marked_twice(Id) | nothing_tested | all_passed(Mark)
 
-// It names only the exercise's skills, each at most once, and leaves something that was tested.
+// It names only the exercise's skills, each at most once, and leaves something that was tested. A
+// poor result needs a tested skill that isn't marked as passed.
 pub spec fn fits(sheet: Sheet, exercise: Exercise) -> Bool {
   named = sheet.passed + sheet.prompted + sheet.failed + sheet.untested
   (every skill in named { exercise.skills.has(skill) })
     and named.all_distinct(skill => skill)
-    and any skill in exercise.skills { not sheet.untested.has(skill) }
+    and any skill in exercise.skills {
+      not sheet.untested.has(skill) and (sheet.result is :pass or not sheet.passed.has(skill))
+    }
 }
 
 pub fn Sheet.validate(self, exercise: Exercise) {
@@ -46,6 +49,10 @@ pub fn Sheet.validate(self, exercise: Exercise) {
   }
 
   if exercise.skills.all(skill => @untested.has(skill)) { fail InvalidSheet.nothing_tested }
+  if @result is not :pass
+      and exercise.skills.all(skill => @untested.has(skill) or @passed.has(skill)) {
+    fail InvalidSheet.all_passed(@result)
+  }
 }
 
 pub spec fn was_tested(skill: Str, exercise: Exercise, sheet: Sheet) -> Bool {
@@ -77,6 +84,26 @@ pub spec fn has_the_marks(findings: Map<Text, Finding>, exercise: Exercise, shee
   every skill: Text {
     findings.get(skill)?.mark
       == if was_tested(skill, exercise, sheet) { mark_given(skill, sheet) } else { none }
+  }
+}
+
+pub proof fn poor_result_shows(findings: Map<Text, Finding>, exercise: Exercise, sheet: Sheet) {
+  require fits(sheet, exercise), has_the_marks(findings, exercise, sheet)
+  claim sheet.result is :pass or any _, finding in findings { finding.mark is not :pass }
+
+  // Either a skill has a poor mark of its own, or one that isn't marked takes the result.
+  prove every skill in sheet.failed + sheet.prompted { was_tested(skill, exercise, sheet) }
+
+  if sheet.failed.size > 0 {
+    prove findings.get(sheet.failed[0])?.mark == :fail
+  } else if sheet.prompted.size > 0 {
+    prove findings.get(sheet.prompted[0])?.mark == :prompted
+  } else {
+    prove every skill in exercise.skills {
+      sheet.untested.has(skill)
+        or sheet.passed.has(skill)
+        or findings.get(skill)?.mark == sheet.result
+    }
   }
 }
 

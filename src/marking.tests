@@ -49,3 +49,12 @@ test "marks that don't fit the exercise are refused" {
   ) fails :marked_twice("a")
   expect Sheet { result: :pass, untested: ["a", "b", "c"] }.validate(mixed()) fails :nothing_tested
 }
+
+test "marks may disagree with the result, unless that would lose a poor one" {
+  poor: Mark = each(:prompted, :fail)
+  expect Sheet { result: poor, passed: ["a", "b", "c"] }.validate(mixed()) fails :all_passed(_)
+  expect Sheet { result: poor, passed: ["a", "b"], prompted: ["c"] }.validate(mixed()) succeeds
+  expect Sheet { result: poor, passed: ["a", "b"], failed: ["c"] }.validate(mixed()) succeeds
+  expect Sheet { result: :pass, passed: ["a", "b", "c"] }.validate(mixed()) succeeds
+  expect Sheet { result: :pass, failed: ["a", "b", "c"] }.validate(mixed()) succeeds
+}

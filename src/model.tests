@@ -25,6 +25,7 @@ pub fn Model.enter(edit self, run: Run) {
   exercise = run.drill.exercise()
   own = run.marks[..exercise.skills.size]
   if own.all(mark => mark is :untested) { return }
+  if run.result is not :pass and own.all(mark => mark is :untested | :passed) { return }
   is_explained = own.has(:failed) or (run.result is :prompted and own.has(:prompted))
   (with_mastery, without) = rates(exercise.traffic)
   before = exercise.skills.map(skill => @estimate(skill, run.day))

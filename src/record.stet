@@ -240,6 +240,7 @@ pub fn Record.enter(edit self, exercise: Exercise, entry: Entry) {
     faded(replay(@history(skill).filter(seen => seen.date <= entry.date)), entry.date)
   })
 
+  proof marking.poor_result_shows(findings, exercise, entry.sheet)
   @last_number = @last_number.checked_add(1) else fail OutOfNumbers {}
   @sessions.push(Session {
     number: @last_number,

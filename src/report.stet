@@ -25,6 +25,7 @@ pub fn invalid_sheet(invalid: InvalidSheet, exercise: Exercise) -> Text {
       "{exercise.id} doesn't test {skill}; it tests {exercise.skills.join(", ")}"
     :marked_twice(skill) => "{skill} has two marks"
     :nothing_tested => "no skill was tested, so there's nothing to record"
+    :all_passed(result) => "every tested skill is marked as passed, so the result can't be {result}"
   }
 }
 

@@ -54,9 +54,10 @@ pub fn Run.entry(self) -> Entry {
   Entry { date: day(@day), traffic: exercise.traffic, sheet }
 }
 
-// A run that tests nothing is refused, and leaves the record as it was.
+// A run that tests nothing, or whose poor result no skill can take, is refused, and leaves the
+// record as it was.
 pub fn Run.enter_in(self, edit record: Record) {
-  record.enter(@drill.exercise(), @entry()) catch :nothing_tested {}
+  record.enter(@drill.exercise(), @entry()) catch :nothing_tested | :all_passed(_) {}
 }
 
 pub fn record_of(runs: [(Drill, DayNumber, Mark)]) -> Record {
