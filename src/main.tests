@@ -269,6 +269,35 @@ test "only a skill that's ready can be signed off, and that can be withdrawn" wi
   })
 }
 
+test "a skill that's put forward can be signed off for a week, though it fades" with scenarios {
+  in_example_school(() => {
+    _ = output("record ann B4 fail --pass phraseology --today 2027-01-05")
+    _ = output("record ann B2 pass --today 2027-01-06")
+    expect output("status ann --today 2027-01-07")
+      .contains("phraseology       84%     2 of 2  2027-01-06   ready for sign-off")
+    expect output("next ann --today 2027-01-13") == """
+      Next: B3, Headings to the localizer (light traffic), to isolate vectoring
+        vectoring is at 23%: it may be what went wrong in B4 on 2027-01-05.
+        Of the open exercises that test it, B3 has the least else to go wrong: phraseology (82%).
+        An unprompted pass would be success 1 of 3.
+      Or: B4, Morning departures (moderate traffic), to confirm scanning
+
+      Ready for sign-off:
+        phraseology (82%): passed B4 on 2027-01-05, B2 on 2027-01-06
+
+      """
+    expect output("next ann --today 2027-01-14")
+      .ends_with("to confirm phraseology\n\nReady for sign-off: none\n")
+    expect_error(
+      "sign-off ann phraseology --by Ruiz --today 2027-01-14",
+      1,
+      "phraseology isn't up for sign-off: needs an estimate of 85%",
+    )
+    expect output("sign-off ann phraseology --by Ruiz --today 2027-01-13")
+      == "Signed off phraseology. This opens S1, S2.\n"
+  })
+}
+
 // The simulated clock starts at 09:00 UTC on March 1. The wrong day could make two successes of
 // one.
 test "a session is dated by the school's own clock" with scenarios {
