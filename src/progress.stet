@@ -125,6 +125,20 @@ pub proof fn only_a_pass_puts_forward(
   }
 }
 
+// `Record.sign_off` succeeds exactly when a skill is due, so the instructor has a week to sign.
+pub proof fn stays_due_for_a_week(
+  catalog: Catalog,
+  record: Record,
+  skill: Skill,
+  today: Date,
+  later: Date,
+) {
+  require latest_of(observed(record.sessions, skill.id)) is some(latest)
+    and latest.date <= today <= later
+    and time.epoch_day(later) <= time.epoch_day(latest.date) + 7
+  claim if is_due(catalog, record, skill, today) { is_due(catalog, record, skill, later) }
+}
+
 pub fn is_open(exercise: Exercise, record: Record, date: Date) -> Bool {
   exercise.prerequisites.all(skill => is_signed_off_by(date, skill, record))
 }
