@@ -6,6 +6,10 @@
   skills. The example is finished with a session every 60 days, but at 90 its first skill never is.
   With only light exercises, that happens at 60 days. The alternative is to choose heavier traffic
   for such a skill, or to say that it needs sessions closer together.
+- **Do the seven days also put off isolating?** We take them to be about readiness, in the advice too:
+  a skill that's ready isn't confirmed. After a poor mark, a skill is still isolated as soon as today's
+  estimate is under 85%. The alternative is to judge that by what the mark left, but then a prompt
+  that's entered late could stop a skill from being isolated, against rule 4.
 - **What does "on different exercises and days" mean?** We take the strict reading: no two of the
   successes that count share an exercise, and no two share a day. Passing A, B and C on Monday, and
   C again on Tuesday and Wednesday, makes two successes and not three.
@@ -42,6 +46,8 @@
 7. Refreshing never comes ahead of a confirmation that needn't wait, or, straight after a refresh,
    ahead of a new skill.
 8. A session entered as prompted or failed never gives every tested skill an unprompted success.
+9. A skill that's put forward can be signed off through the seventh day after its latest mark, if the
+   record and the catalog haven't changed.
 
 ## Other rules that a user would notice
 - A session keeps the skills and the traffic that it had when it was entered. Editing the catalog

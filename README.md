@@ -62,7 +62,9 @@ but the report couldn't be printed.
   A prompt counts as half a failure. Shared blame falls mostly on the skills that were already weak.
 - Without practice, an estimate fades halfway back to 30% every 90 days.
 - A skill is ready once it has its successes, its latest mark is an unprompted pass, and its estimate
-  is at least 85%.
+  is at least 85%. Through the seventh day after that mark's session, this goes by the estimate that
+  the mark left on its own day, and after that by today's. Printed percentages are always today's, so
+  a skill can be ready at 82%.
 - It recommends, in this order: isolating a skill that's under 85% after a poor mark, confirming
   progress, refreshing a skill that's signed off but under 60%, introducing a new skill, and a
   confirmation that has to wait for another day. If the latest session was a refresh, introducing
@@ -73,7 +75,9 @@ but the report couldn't be printed.
 Proved, for the functions that make these decisions and for any record that has been read:
 - **Being put forward.** A skill is ready exactly when it isn't signed off, its latest mark is an
   unprompted pass, its estimate is at least 85%, and the record has its required number of unprompted
-  passes, no two of which share an exercise or a day. If there's such a set of passes, it's found.
+  passes, no two of which share an exercise or a day. If there's such a set of passes, it's found. The
+  estimate is that of the latest mark's day through the seventh day after it, and then today's. A skill
+  that's ready stays so through that seventh day, if the record and the catalog don't change.
 - **Prerequisites.** Every exercise that's recommended is in the catalog, and all its prerequisites
   were signed off on or before that day.
 - **Refreshing.** Among the recommendations, no refresh comes ahead of a confirmation, unless that's
@@ -84,7 +88,7 @@ Proved, for the functions that make these decisions and for any record that has 
   estimates the file had. Entering or removing a session doesn't move a skill that it didn't test.
 - **Setbacks.** However late a session is entered, it can't raise a skill's estimate or make the skill
   ready unless it gives that skill an unprompted pass, and then it can't lower the estimate. Staying
-  away never raises an estimate.
+  away never raises an estimate, or makes a skill ready.
 - **Marks.** A session that's entered has the mark that the instructor gave each skill, none for a
   skill that it didn't test, and a new number. (The overall result is only kept as the marks of the
   skills that take it.) One that's entered as prompted or failed has a poor mark for at least one

@@ -96,6 +96,13 @@ test "a session is a refresh only if a sign-off from an earlier day still stands
   expect advice_for(record, 200) == ["refresh b: b", "introduce c: ac"]
 }
 
+test "a poor mark is isolated as soon as the skill has faded under 85%" {
+  var record = with_two_signed_off()
+  run_on(edit record, :a, 6, :prompted, :heavy)
+  expect [6, 7].map(on => estimate.percent(record.estimate_on("a", day(on)))) == [85, 84]
+  expect [6, 7].map(on => advice_for(record, on)[0]) == ["introduce c: ac", "isolate a: a"]
+}
+
 test "a weak skill is never passed over while an open exercise tests it" (runs: List<Run>) {
   var record = Record.new()
   for run in runs { run.enter_in(edit record) }

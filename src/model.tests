@@ -114,5 +114,10 @@ pub fn Model.stage(self, skill: Str, required: Int, today: Int) -> Str {
   latest = @latest(skill) else return "not_tested"
   if latest.mark is not :pass { return "in_doubt" }
   if @successes(skill, required) < required { return "short" }
-  if @estimate(skill, today) < 850_000 { "not_secure" } else { "ready" }
+  is_recent = today - latest.day <= 7
+  if @estimate(skill, if is_recent { latest.day } else { today }) < 850_000 {
+    "not_secure"
+  } else {
+    "ready"
+  }
 }

@@ -2,11 +2,16 @@
 import time { Date }
 import ./catalog { Catalog, Exercise, Required, Skill }
 import ./estimate { Estimate }
-import ./record { Observation, Record, Session, SignOff, estimate_by, latest_of, observed }
+import ./record {
+  Observation, Record, Session, SignOff, estimate_by, latest_of, observed, staying_away_never_helps,
+}
 import ./successes { Success }
 
 // A skill isn't put forward with an estimate under this.
 pub const secure_percent = 85
+
+// For this many days after a skill's latest mark, fading doesn't count against its sign-off.
+const grace_days = 7
 
 pub type Stage =
   | not_tested
@@ -51,9 +56,11 @@ pub spec fn earns_sign_off(
 // All that it takes to be put forward, from the sessions and the sign-offs alone.
 pub spec fn is_due(catalog: Catalog, record: Record, skill: Skill, today: Date) -> Bool {
   marks = observed(record.sessions, skill.id)
+  latest = latest_of(marks) else return false
+  is_recent = time.epoch_day(today) <= time.epoch_day(latest.date) + 7
   not record.sign_offs.has(skill.id)
-    and latest_of(marks)?.finding.mark == :pass
-    and estimate_by(time.epoch_day(today), marks) >= 850_000
+    and latest.finding.mark is :pass
+    and estimate_by(time.epoch_day(if is_recent { latest.date } else { today }), marks) >= 850_000
     and any evidence: List<Success> { earns_sign_off(evidence, skill, catalog, record) }
 }
 
@@ -63,11 +70,12 @@ pub fn standing(catalog: Catalog, record: Record, skill: Skill, today: Date) -> 
   claim (result.stage is :ready) == is_due(catalog, record, skill, today)
   claim if result.stage is :ready { earns_sign_off(result.counted, skill, catalog, record) }
 
-  // Old successes don't put forward a skill that has since gone wrong, or faded.
+  // Old successes don't put forward a skill that has since gone wrong, or faded for over a week.
   claim if result.stage is :ready {
-    record.estimate_on(skill.id, today) >= 850_000
-      and record.history(skill.id).last() is some(latest)
+    record.history(skill.id).last() is some(latest)
       and latest.finding.mark is :pass
+      and (record.estimate_on(skill.id, today) >= 850_000
+        or time.days_between(latest.date, today) <= 7)
   }
 
   required = catalog.required(skill)
@@ -80,7 +88,10 @@ pub fn standing(catalog: Catalog, record: Record, skill: Skill, today: Date) -> 
     none => :not_tested
     some(seen) if seen.finding.mark is not :pass => :in_doubt
     some(_) if counted.size < required => :short
-    some(_) => if is_secure(estimate) { :ready } else { :not_secure }
+    some(seen) => {
+      judged_on = if time.days_between(seen.date, today) <= grace_days { seen.date } else { today }
+      if is_secure(record.estimate_on(skill.id, judged_on)) { :ready } else { :not_secure }
+    }
   }
 
   Standing { skill, stage, estimate, latest, required, successes: all, counted }
@@ -137,6 +148,23 @@ pub proof fn stays_due_for_a_week(
     and latest.date <= today <= later
     and time.epoch_day(later) <= time.epoch_day(latest.date) + 7
   claim if is_due(catalog, record, skill, today) { is_due(catalog, record, skill, later) }
+}
+
+pub proof fn waiting_never_puts_forward(
+  catalog: Catalog,
+  record: Record,
+  skill: Skill,
+  today: Date,
+  later: Date,
+) {
+  require latest_of(observed(record.sessions, skill.id)) is some(latest)
+    and latest.date <= today <= later
+  claim if is_due(catalog, record, skill, later) { is_due(catalog, record, skill, today) }
+
+  if latest_of(observed(record.sessions, skill.id)) is some(latest) {
+    staying_away_never_helps(record, skill.id, latest.date, later)
+    staying_away_never_helps(record, skill.id, today, later)
+  }
 }
 
 pub fn is_open(exercise: Exercise, record: Record, date: Date) -> Bool {

@@ -94,3 +94,20 @@ test "a skill stays ready until the very day that it fades under 85%" {
   for today in 4..40 { expect_agreement(school, record, model, today) }
   expect [25, 26].map(on => standings(school, record, day(on))[0].stage) == [:ready, :not_secure]
 }
+
+// The last to be entered is the earliest, and the pass on day 3 leaves a at just 85%.
+const just_secure: List<(Drill, DayNumber, Mark)> = [
+  (:ab, 3, :pass),
+  (:a, 2, :pass),
+  (:a, 1, :prompted),
+]
+
+test "a skill is judged as its latest mark left it, through the seventh day after" {
+  expect stage_of_a(just_secure, on: each(3..=10)) == :ready
+  expect stage_of_a(just_secure, on: 11) == :not_secure
+  expect stage_of_a([(:ab, 3, :pass), (:a, 2, :pass), (:a, 1, :fail)], on: 3) == :not_secure
+}
+
+test "a newer prompt or failure ends the week at once" {
+  expect stage_of_a(just_secure + [(:a, 4, each(Mark.prompted, :fail))], on: 4) == :in_doubt
+}

@@ -44,6 +44,8 @@ spec fn after_marks(start: Estimate, marks: [Observation]) -> Estimate {
 
 // The last to be entered of those with the latest date.
 pub spec fn latest_of(marks: [Observation]) -> Observation? {
+  claim if result is some(latest) { none_after(latest.date, marks) } else { marks.size == 0 }
+
   last = marks.last() else return none
   if latest_of(marks[..marks.size - 1]) is some(earlier) and earlier.date > last.date {
     earlier
