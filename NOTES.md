@@ -10,29 +10,6 @@
   a skill that's ready isn't confirmed. After a poor mark, a skill is still isolated as soon as today's
   estimate is under 85%. The alternative is to judge that by what the mark left, but then a prompt
   that's entered late could stop a skill from being isolated, against rule 4.
-- **What does "on different exercises and days" mean?** We take the strict reading: no two of the
-  successes that count share an exercise, and no two share a day. Passing A, B and C on Monday, and
-  C again on Tuesday and Wednesday, makes two successes and not three.
-- **Are the required successes enough by themselves?** The brief only says that they're needed. We
-  also hold a skill back if its latest mark is poor or its estimate is under 85%, so that old
-  successes don't put forward a skill that has since been failed or has faded.
-- **May an instructor sign off a skill that hasn't been put forward,** say for a trainee who
-  transfers in? We refuse it.
-- **Does an exercise count if it was run before its prerequisites were signed off?** It's never
-  recommended, but it did happen, so we record it with a note, and it counts.
-- **May a failure at one skill spare another later on?** A skill that's known to be weak takes most of
-  the blame for a later mixed failure, so the others end up higher than if it hadn't been failed. We
-  read rules 3 and 4 as being about what entering a session does, and allow that. In the example,
-  `B4 fail --pass phraseology` leaves scanning at 23%, or at 26% if vectoring was failed in B3, which
-  never tests scanning. Removing that B3 doesn't take the difference back. It adds no success, but it
-  can decide whether a skill is at 85%. The alternative is to share blame equally, which would cost a
-  strong skill as much as a weak one.
-- **Should the program guard against its own users?** `sign-off --today` with an old date signs off a
-  skill that has since faded, and backdates the sign-off. A sign-off that's written into the file by
-  hand opens exercises, even with no sessions behind it. We trust whoever may write to the folder. The
-  alternative is to refuse both, which would leave no way to credit a trainee who transfers in.
-- **Are the model's numbers right for this school?** The brief gives none. Those in
-  src/estimate.stet are our judgment, and haven't been fitted to any trainees' results.
 
 ## Rules that must always hold
 1. A skill is put forward only after the required number of unprompted successes, each on a
@@ -50,6 +27,18 @@
    record and the catalog haven't changed.
 
 ## Other rules that a user would notice
+- No two of the successes that count share an exercise, and no two share a day. Passing A, B and C on
+  Monday, and C again on Tuesday and Wednesday, makes two successes and not three.
+- The required successes aren't enough by themselves. A poor latest mark or a low estimate holds a
+  skill back.
+- Only a skill that's put forward can be signed off, even for a trainee who transfers in.
+- An exercise that was run before its prerequisites were signed off counts, and is recorded with a note.
+- A known weakness takes more of the blame for a later mixed failure, so the other skills fall less.
+  That isn't credit for them: rules 3 and 4 are about what entering a session does.
+- Whoever may write to the folder is trusted. `sign-off --today` with an old date is judged on that day
+  and backdated, and a sign-off that's written into the file by hand is believed.
+- The model's numbers, in src/estimate.stet, stay as they are. They haven't been fitted to any trainees'
+  results, and README.md has to say so.
 - A session keeps the skills and the traffic that it had when it was entered. Editing the catalog
   doesn't rewrite it, but an exercise that's given a new id counts as a different exercise.
 - A skill's share of the blame is fixed when the session is entered, from what was known on that
