@@ -183,6 +183,7 @@ proof fn leaving_out_keeps_days(session: Int, a: [Observation], b: [Observation]
   claim every day in first_day..=last_day {
     identical(marks_on(day, apart_from(session, a)), marks_on(day, apart_from(session, b)))
   } by {
+    // On each side, it makes no difference whether the session or the other days go first.
     leaving_out_on_day(session, day, a)
     leaving_out_on_day(session, day, b)
   }
