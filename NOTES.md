@@ -1,15 +1,7 @@
 # Notes
 
 ## Open questions
-- **What should a trainee be told who trains too seldom to reach 85%?** A skill can fade between
-  sessions by as much as a pass adds, and is then confirmed for ever, ahead of refreshes and new
-  skills. The example is finished with a session every 60 days, but at 90 its first skill never is.
-  With only light exercises, that happens at 60 days. The alternative is to choose heavier traffic
-  for such a skill, or to say that it needs sessions closer together.
-- **Do the seven days also put off isolating?** We take them to be about readiness, in the advice too:
-  a skill that's ready isn't confirmed. After a poor mark, a skill is still isolated as soon as today's
-  estimate is under 85%. The alternative is to judge that by what the mark left, but then a prompt
-  that's entered late could stop a skill from being isolated, against rule 4.
+None.
 
 ## Rules that must always hold
 1. A skill is put forward only after the required number of unprompted successes, each on a
@@ -25,12 +17,28 @@
 8. A session entered as prompted or failed never gives every tested skill an unprompted success.
 9. A skill that's put forward can be signed off through the seventh day after its latest mark, if the
    record and the catalog haven't changed.
+10. No skill is put forward or signed off without its standard's passes, on different exercises and
+    days.
+11. A trainee who passes the recommended exercise daily, and is signed off when ready, finishes any
+    catalog that `check` doesn't warn of.
+12. A catalog without standards is judged and advised on as it was before there were any.
 
 ## Other rules that a user would notice
 - No two of the successes that count share an exercise, and no two share a day. Passing A, B and C on
   Monday, and C again on Tuesday and Wednesday, makes two successes and not three.
 - The required successes aren't enough by themselves. A poor latest mark or a low estimate holds a
   skill back.
+- A standard's passes are counted by themselves, and may also be among the required successes. They go
+  by the traffic that each session was recorded with, and the advice goes by the catalog's.
+- A skill's own standard replaces the catalog's, even a `light` one, which acts as none. Its number
+  still can't be above the skill's required successes. The catalog's standard is held to that for each
+  skill that takes it.
+- A sign-off rests on the required successes and on the standard's passes, as they were chosen when it
+  was made. A standard that's added or raised later leaves it standing, and only `status` says that
+  it's short of the standard.
+- While a skill that isn't signed off lacks passes for its standard, the advice counts a pass that adds
+  one of those. It counts another success only while more of those are missing than of the standard's.
+  A pass that would count either way is described by the standard's numbers.
 - Only a skill that's put forward can be signed off, even for a trainee who transfers in.
 - An exercise that was run before its prerequisites were signed off counts, and is recorded with a note.
 - A known weakness takes more of the blame for a later mixed failure, so the other skills fall less.
@@ -56,6 +64,8 @@
   session refused under rule 8. Sessions that are already saved aren't checked for it.
 - A confirmation that couldn't count until another day is recommended last, and says so. One that
   could never count isn't recommended.
+- The seven days are only about readiness. After a poor mark, a skill is isolated as soon as today's
+  estimate is under 85%.
 - A session was a refresh if it gave any mark to a skill whose standing sign-off is dated before that
   session's day, and whose estimate on that day, just before the session, was under 60%. Whether it
   was recommended doesn't matter.
@@ -68,8 +78,9 @@
 - A new session's number is above every one in the record, even if the file's `last_number` was set
   back by hand. A removed session's number isn't used again, unless that was done.
 - A record in which two sessions have one number counts as damaged, until one is renumbered by hand.
-- `check` only warns of a skill that could never be signed off. Any other mistake in the catalog,
-  even an unknown field, stops every command that reads it.
+- `check` only warns of a skill that could never be signed off, and names its standard only if enough
+  of its exercises will open otherwise. Any other mistake in the catalog, even an unknown field, stops
+  every command that reads it.
 - Ids are case-sensitive, and have only letters, digits and `- _ .`, starting with a letter or digit.
   A combining mark isn't a letter, so most names in Hindi or Thai need an id in other letters.
 - There are no accounts. `--by` is taken on trust, and the folder's permissions decide who may write.
