@@ -8,7 +8,10 @@ pub type Traffic = light | moderate | heavy
 // How many unprompted successes a skill needs before it's put forward.
 pub type Required = Int where it >= 1
 
-pub data Skill { id: Id, title: Line, successes: Required? }
+// A skill also needs this many unprompted passes in this traffic or heavier.
+pub data Standard { traffic: Traffic, successes: Required }
+
+pub data Skill { id: Id, title: Line, successes: Required?, standard: Standard? = none }
 
 pub data Exercise {
   id: Id,
@@ -18,8 +21,13 @@ pub data Exercise {
   prerequisites: List<Id> = [],  // the skills that have to be signed off first
 }
 
-// `successes` is for the skills that don't give their own number.
-pub data Catalog { successes: Required, skills: List<Skill>, exercises: List<Exercise> }
+// `successes` and `standard` are for the skills that don't give their own.
+pub data Catalog {
+  successes: Required,
+  standard: Standard? = none,
+  skills: List<Skill>,
+  exercises: List<Exercise>,
+}
 
 pub Traffic is Json
 pub Catalog is Json
@@ -38,12 +46,26 @@ pub fn parse(text: Str) -> Catalog {
 
 pub fn Catalog.required(self, skill: Skill) -> Required { skill.successes else @successes }
 
+// A light standard acts as none, which lets a skill off the school's.
+pub fn Catalog.standard_for(self, skill: Skill) -> Standard? {
+  standard = try (skill.standard else @standard)
+  if standard.traffic is :light { none } else { standard }
+}
+
 fn Catalog.first_mistake(self) -> Text? {
   if @skills.is_empty() { return "it has no skills" }
   skill_ids = @skills.map(skill => skill.id)
   if first_repeat(skill_ids) is some(id) { return "there are two skills called {id}" }
   if first_repeat(@exercises.map(exercise => exercise.id)) is some(id) {
     return "there are two exercises called {id}"
+  }
+
+  for skill in @skills {
+    standard = (skill.standard else @standard) else continue
+    required = @required(skill)
+    if standard.successes > required {
+      return "{skill.id}'s standard has {standard.successes} successes, but it only needs {required}"
+    }
   }
 
   known = Set.of(skill_ids)

@@ -40,6 +40,48 @@ test "a mistake in the catalog is named" {
 expect mistake(`"prerequisites": ["separation"]`, `"prerequisite": ["separation"]`)
   .contains("prerequisite")
 
+// The places in the example where a standard can go.
+const top = `"successes": 3,`
+const first_skill = `readbacks", "successes": 2`
+
+fn standard_json(traffic: Traffic, successes: Int) -> Text {
+  "\"standard\": \{\"traffic\": \"{traffic}\", \"successes\": {successes}}"
+}
+
+test "a skill's own standard overrides the school's, and a light one acts as none" {
+  var catalog = edited(top, "{top} {standard_json(:heavy, 2)},")
+  catalog.skills[0].standard = Standard { traffic: :light, successes: 1 }
+  catalog.skills[1].standard = Standard { traffic: :moderate, successes: 3 }
+  expect catalog.standard_for(catalog.skills[0]) is none
+  expect catalog.standard_for(catalog.skills[1]) == Standard { traffic: :moderate, successes: 3 }
+  expect catalog.standard_for(catalog.skills[2]) == Standard { traffic: :heavy, successes: 2 }
+}
+
+test "a standard's number is from 1 to the successes of each skill that takes it" {
+  traffic = each(Traffic.all)
+  (from, to) = each((top, "{top} STANDARD,"), (first_skill, "{first_skill}, STANDARD"))
+  found = [0, 1, 2, 3].map(n => mistake(from, to.replace("STANDARD", standard_json(traffic, n))))
+  expect found[0].contains(`standard.successes": must be`)
+  expect found[1] == "it was accepted" and found[2] == "it was accepted"
+  expect found[3] == "phraseology's standard has 3 successes, but it only needs 2"
+}
+
+test "the school's standard isn't held against a skill that has its own" {
+  skill = `{"id": "a", "title": "A", ` + "{standard_json(:heavy, 1)}}"
+  text = `{"successes": 1, "exercises": [], ` + "{standard_json(:heavy, 2)}, \"skills\": [{skill}]}"
+  expect parse(text) succeeds
+}
+
+test "a standard has both of its fields, and no others" {
+  (fields, complaint) = each(
+    (`"traffic": "heavy"`, `"standard.successes": is needed`),
+    (`"successes": 1`, `"standard.traffic": is needed`),
+    (`"traffic": "heavy", "successes": 1, "days": 2`, "isn't allowed here"),
+  )
+
+  expect mistake(top, top + ` "standard": {` + "{fields}},").contains(complaint)
+}
+
 test "a skill with too few exercises is a dead end, and so is what waits for it" {
   expect dead_ends_after(`arrivals", "successes": 2`, `arrivals", "successes": 3`) == "sequencing"
   expect dead_ends_after(`conflicts"`, `conflicts", "successes": 4`) == "separation sequencing"
