@@ -6,7 +6,6 @@ import ./estimate { Chance, Estimate }
 import ./names { Id }
 import ./progress { Standing }
 import ./record { Record, apart_from, estimate_by, is_latest, observed }
-import ./successes { Success }
 
 // A skill that's signed off is refreshed once its estimate is under this.
 const rusty_percent = 60
@@ -169,21 +168,14 @@ fn Recommendation.preference(self) -> (Int, Int, Int, Int) {
 }
 
 fn gain_from(standing: Standing, exercise: Id, today: Date) -> Gain {
-  if standing.stage is :signed_off(_) or standing.counted.size >= standing.required {
-    return :not_needed
-  }
+  if standing.stage is :signed_off(_) or standing.overall.missing() == 0 { return :not_needed }
 
-  if would_count(standing, exercise, today) { return :today }
-  if today.plus_days(1) is some(tomorrow) and would_count(standing, exercise, tomorrow) {
+  if standing.overall.would_gain(exercise, today) { return :today }
+  if today.plus_days(1) is some(tomorrow) and standing.overall.would_gain(exercise, tomorrow) {
     return :another_day
   }
 
   :nothing
-}
-
-fn would_count(standing: Standing, exercise: Id, date: Date) -> Bool {
-  imagined = standing.successes + [Success { session: 0, exercise, date }]
-  successes.counted(imagined, standing.required).size > standing.counted.size
 }
 
 fn last_runs_in(record: Record) -> Map<Id, Date> {

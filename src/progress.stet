@@ -2,6 +2,7 @@
 import time { Date }
 import ./catalog { Catalog, Exercise, Required, Skill }
 import ./estimate { Estimate }
+import ./names { Id }
 import ./record {
   Observation, Record, Session, SignOff, estimate_by, latest_of, observed, staying_away_never_helps,
 }
@@ -21,14 +22,27 @@ pub type Stage =
   | ready
   | signed_off(SignOff)
 
+// A skill's successes, against the number that it needs.
+pub data Tally {
+  required: Required,
+  successes: List<Success>,  // every unprompted one
+  counted: List<Success>,    // those that count toward the sign-off
+}
+
 pub data Standing {
   skill: Skill,
   stage: Stage,
   estimate: Estimate,
   latest: Observation?,
-  required: Required,
-  successes: List<Success>,  // every unprompted one
-  counted: List<Success>,    // those that count toward the sign-off
+  overall: Tally,
+}
+
+pub fn Tally.missing(self) -> Int { @required - @counted.size }
+
+// Whether a pass of this exercise on this day would leave fewer missing.
+pub fn Tally.would_gain(self, exercise: Id, date: Date) -> Bool {
+  imagined = @successes + [Success { session: 0, exercise, date }]
+  successes.counted(imagined, @required).size > @counted.size
 }
 
 spec fn is_on_record(success: Success, skill: Str, record: Record) -> Bool {
@@ -68,7 +82,9 @@ pub fn standing(catalog: Catalog, record: Record, skill: Skill, today: Date) -> 
   claim result.skill == skill
   claim result.estimate == estimate_by(time.epoch_day(today), observed(record.sessions, skill.id))
   claim (result.stage is :ready) == is_due(catalog, record, skill, today)
-  claim if result.stage is :ready { earns_sign_off(result.counted, skill, catalog, record) }
+  claim if result.stage is :ready {
+    earns_sign_off(result.overall.counted, skill, catalog, record)
+  }
 
   // Old successes don't put forward a skill that has since gone wrong, or faded for over a week.
   claim if result.stage is :ready {
@@ -78,23 +94,21 @@ pub fn standing(catalog: Catalog, record: Record, skill: Skill, today: Date) -> 
         or time.days_between(latest.date, today) <= 7)
   }
 
-  required = catalog.required(skill)
-  all = unprompted_successes(record, skill.id)
-  counted = successes.counted(all, required)
+  overall = tally(record, skill.id, catalog.required(skill))
   estimate = record.estimate_on(skill.id, today)
   latest = record.history(skill.id).last()
   stage: Stage = match latest {
     _ if record.sign_offs.get(skill.id) is some(sign_off) => :signed_off(sign_off)
     none => :not_tested
     some(seen) if seen.finding.mark is not :pass => :in_doubt
-    some(_) if counted.size < required => :short
+    some(_) if overall.missing() > 0 => :short
     some(seen) => {
       judged_on = if time.days_between(seen.date, today) <= grace_days { seen.date } else { today }
       if is_secure(record.estimate_on(skill.id, judged_on)) { :ready } else { :not_secure }
     }
   }
 
-  Standing { skill, stage, estimate, latest, required, successes: all, counted }
+  Standing { skill, stage, estimate, latest, overall }
 }
 
 // In the catalog's order.
@@ -107,7 +121,9 @@ pub fn standings(catalog: Catalog, record: Record, today: Date) -> List<Standing
   }
 
   claim every each in result {
-    if each.stage is :ready { earns_sign_off(each.counted, each.skill, catalog, record) }
+    if each.stage is :ready {
+      earns_sign_off(each.overall.counted, each.skill, catalog, record)
+    }
   }
 
   catalog.skills.map(skill => standing(catalog, record, skill, today))
@@ -176,6 +192,11 @@ pub fn is_signed_off_by(date: Date, skill: Str, record: Record) -> Bool {
 }
 
 pub fn is_secure(chance: Estimate) -> Bool { estimate.percent(chance) >= secure_percent }
+
+fn tally(record: Record, skill: Str, required: Required) -> Tally {
+  all = unprompted_successes(record, skill)
+  Tally { required, successes: all, counted: successes.counted(all, required) }
+}
 
 fn unprompted_successes(record: Record, skill: Str) -> List<Success> {
   claim every success in result { is_on_record(success, skill, record) }

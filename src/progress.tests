@@ -63,7 +63,7 @@ fn expect_agreement(school: Catalog, record: Record, model: Model, today: Int) {
     required = found.skill.successes else school.successes
     expect found.estimate == model.estimate(id, today)
     expect found.latest?.session == model.latest(id)?.session
-    expect found.counted.size == model.successes(id, required)
+    expect found.overall.counted.size == model.successes(id, required)
     expect "{found.stage}" == model.stage(id, required, today)
   }
 }

@@ -70,7 +70,7 @@ fn why_this_exercise(choice: Recommendation, standings: [Standing]) -> Text {
 }
 
 fn what_a_pass_adds(choice: Recommendation, focus: Standing) -> Text? {
-  success = "success {focus.counted.size + 1} of {focus.required}"
+  success = "success {focus.overall.counted.size + 1} of {focus.overall.required}"
   match choice.gain {
     :today => "An unprompted pass would be {success}."
     :another_day => "On another day, an unprompted pass would be {success}. Today it adds none."

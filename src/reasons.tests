@@ -46,7 +46,7 @@ fn successes_missing(record: Record, skill: Str) -> Int {
   found = progress.standings(small_school(), record, day(6))
       .first_where(standing => standing.skill.id == skill)
     else panic("it's in the small school")
-  found.required - found.counted.size
+  found.overall.missing()
 }
 
 // Each run is today or the day before, since only a success today can hold up another.

@@ -309,7 +309,7 @@ pub fn Record.sign_off(edit self, catalog: Catalog, skill: Skill, instructor: Li
   // It stores who signed and when, and the numbers of the successes that earned it.
   claim if succeeds {
     made = @sign_offs[skill.id]
-    evidence = progress.standing(catalog, old self, skill, today).counted
+    evidence = progress.standing(catalog, old self, skill, today).overall.counted
     made.instructor == instructor
       and made.date == today
       and is_permutation(made.sessions, evidence.map(success => success.session))
@@ -318,7 +318,7 @@ pub fn Record.sign_off(edit self, catalog: Catalog, skill: Skill, instructor: Li
 
   standing = progress.standing(catalog, self, skill, today)
   if standing.stage is not :ready { fail NotReady {} }
-  sessions = standing.counted.map(success => success.session).sorted()
+  sessions = standing.overall.counted.map(success => success.session).sorted()
   @sign_offs[skill.id] = SignOff { instructor, date: today, sessions }
 }
 

@@ -68,7 +68,7 @@ pub fn status(standings: [Standing]) -> Text {
   rows = standings.map(standing => row([
     standing.skill.id,
     percent(standing.estimate),
-    "{standing.counted.size} of {standing.required}",
+    "{standing.overall.counted.size} of {standing.overall.required}",
     if standing.latest is some(seen) { "{seen.date}" } else { "never" },
     stage_text(standing),
   ]))
@@ -78,7 +78,7 @@ pub fn status(standings: [Standing]) -> Text {
 }
 
 pub fn stage_text(standing: Standing) -> Text {
-  missing = standing.required - standing.counted.size
+  missing = standing.overall.missing()
   match standing.stage {
     :not_tested => "not tested"
     :in_doubt => "in doubt after its latest mark"
@@ -100,7 +100,7 @@ pub fn ready_list(standings: [Standing]) -> Text {
   if ready.is_empty() { return "Ready for sign-off: none\n" }
   var text = "Ready for sign-off:\n"
   for standing in ready {
-    evidence = standing.counted
+    evidence = standing.overall.counted
       .sorted_by(success => success.date)
       .map(success => "{success.exercise} on {success.date}")
     text.add("  {standing.skill.id} ({percent(standing.estimate)}): passed {evidence.join(", ")}\n")
