@@ -5,6 +5,8 @@ import ./names { Id, Line }
 
 pub type Traffic = light | moderate | heavy
 
+pub fn Traffic.is_at_least(self, lightest: Traffic) -> Bool { Int(self) >= Int(lightest) }
+
 // How many unprompted successes a skill needs before it's put forward.
 pub type Required = Int where it >= 1
 

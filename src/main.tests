@@ -298,6 +298,67 @@ test "a skill that's put forward can be signed off for a week, though it fades" 
   })
 }
 
+// The school's standard is one pass in heavy traffic. Radio is let off it, and vector has its own.
+const standards_school: [u8] = embed "golden/standards.json"
+
+// Radio is ready. Scan has its successes, but none in heavy traffic, and vector lacks one.
+fn in_standards_school(scene: fn()) {
+  scenarios.run(main, autostart: false, files: [("catalog.json", standards_school)], () => {
+    _ = output("enroll ann")
+    for at, exercise in ["R1", "R1", "R2", "S2", "V2", "V1"] {
+      _ = output("record ann {exercise} pass --today 2027-01-0{at + 2}")
+    }
+
+    scene()
+  })
+}
+
+test "a sign-off needs its standard's passes, and then rests on them" with scenarios {
+  in_standards_school(() => {
+    sign_off = "sign-off ann scan --by R --today 2027-01-08"
+    expect_error(sign_off, 1, "scan isn't up for sign-off: needs 1 more success in heavy traffic")
+    expect output("record ann S1 pass --traffic heavy --today 2027-01-08").ends_with("""
+      Ready for sign-off:
+        radio (87%): passed R1 on 2027-01-02, R2 on 2027-01-04
+        scan (95%): passed R2 on 2027-01-04, S2 on 2027-01-05; in heavy traffic, S1 on 2027-01-08
+
+      """)
+    expect output(sign_off) == "Signed off scan. This opens X1.\n"
+    number = each(3, 4, 7)
+    expect_error(
+      "remove ann {number}",
+      1,
+      "the sign-off of scan rests on session {number}; withdraw it first",
+    )
+  })
+}
+
+test "a moderate standard takes heavy passes too, and lists them by date" with scenarios {
+  in_standards_school(() => {
+    _ = output("record ann H1 pass --date 2027-01-01 --today 2027-01-08")
+    expect output("status ann --today 2027-01-08").ends_with(
+      "passed H1 on 2027-01-01, V2 on 2027-01-06, V1 on 2027-01-07; "
+        + "in moderate or heavy traffic, H1 on 2027-01-01, V2 on 2027-01-06\n"
+    )
+  })
+}
+
+test "a refusal gives the missing successes, and those that the standard lacks" with scenarios {
+  in_standards_school(() => {
+    (removed, needs) = each(
+      (6, "2 more successes, 1 in moderate or heavy traffic"),
+      (5, "2 more successes in moderate or heavy traffic"),
+    )
+
+    _ = output("remove ann {removed}")
+    expect_error(
+      "sign-off ann vector --by R --today 2027-01-08",
+      1,
+      "vector isn't up for sign-off: needs {needs}",
+    )
+  })
+}
+
 // The simulated clock starts at 09:00 UTC on March 1. The wrong day could make two successes of
 // one.
 test "a session is dated by the school's own clock" with scenarios {

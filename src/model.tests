@@ -1,11 +1,19 @@
 // A slow, plain trainee, written from README.md and NOTES.md. It reads the runs as the instructor
 // gave them, counts days one at a time, and calls none of the code that it checks.
-import ./catalog { Traffic }
+import ./catalog { Standard, Traffic }
 import ./estimate { Mark }
 import ./samples { Drill, Run }
 
 // One skill's mark. `others` is the chance that the rest of those who share it went well.
-pub data ModelMark { session: Int, drill: Drill, day: Int, skill: Text, mark: Mark, others: Int }
+pub data ModelMark {
+  session: Int,
+  drill: Drill,
+  day: Int,
+  traffic: Traffic,
+  skill: Text,
+  mark: Mark,
+  others: Int,
+}
 
 pub data Model {
   marks: List<ModelMark> = [],  // in the order they were entered
@@ -27,7 +35,8 @@ pub fn Model.enter(edit self, run: Run) {
   if own.all(mark => mark is :untested) { return }
   if run.result is not :pass and own.all(mark => mark is :untested | :passed) { return }
   is_explained = own.has(:failed) or (run.result is :prompted and own.has(:prompted))
-  (with_mastery, without) = rates(exercise.traffic)
+  traffic = run.traffic else exercise.traffic
+  (with_mastery, without) = rates(traffic)
   before = exercise.skills.map(skill => @estimate(skill, run.day))
 
   @entered += 1
@@ -54,6 +63,7 @@ pub fn Model.enter(edit self, run: Run) {
       session: @entered,
       drill: run.drill,
       day: run.day,
+      traffic,
       skill,
       mark,
       others,
@@ -76,7 +86,7 @@ pub fn Model.estimate(self, skill: Str, today: Int) -> Int {
 }
 
 fn ModelMark.revise(self, chance: Int) -> Int {
-  (with_mastery, without) = rates(@drill.exercise().traffic)
+  (with_mastery, without) = rates(@traffic)
   passed = bayes(chance, with_mastery, without)
   failed = bayes(chance, million - @others * with_mastery / 100, million - @others * without / 100)
   match @mark {
@@ -96,7 +106,23 @@ pub fn Model.latest(self, skill: Str) -> ModelMark? {
 
 // How many unprompted passes count, up to the number that's required.
 pub fn Model.successes(self, skill: Str, required: Int) -> Int {
-  passes = @marks.filter(given => given.skill == skill and given.mark is :pass)
+  most_that_count(@marks.filter(given => given.skill == skill and given.mark is :pass), required)
+}
+
+// How many passes the skill lacks for its standard.
+pub fn Model.lacks(self, skill: Str, standard: Standard?) -> Int {
+  Standard { traffic, successes } = standard else return 0
+  if traffic is :light { return 0 }
+  passes = @marks.filter(given => {
+    given.skill == skill
+      and given.mark is :pass
+      and (given.traffic == traffic or given.traffic is :heavy)
+  })
+
+  successes - most_that_count(passes, successes)
+}
+
+fn most_that_count(passes: [ModelMark], required: Int) -> Int {
   pairs = Set.of(passes.map(given => (given.drill, given.day))).keys()
   var found = 0
   while found < required and can_choose(pairs, found + 1) { found += 1 }
@@ -110,10 +136,10 @@ fn can_choose(passes: [(Drill, Int)], wanted: Int) -> Bool {
   })
 }
 
-pub fn Model.stage(self, skill: Str, required: Int, today: Int) -> Str {
+pub fn Model.stage(self, skill: Str, required: Int, standard: Standard?, today: Int) -> Str {
   latest = @latest(skill) else return "not_tested"
   if latest.mark is not :pass { return "in_doubt" }
-  if @successes(skill, required) < required { return "short" }
+  if @successes(skill, required) < required or @lacks(skill, standard) > 0 { return "short" }
   is_recent = today - latest.day <= 7
   if @estimate(skill, if is_recent { latest.day } else { today }) < 850_000 {
     "not_secure"

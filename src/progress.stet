@@ -1,6 +1,6 @@
 // Where each skill stands today, and whether it's put forward for sign-off.
 import time { Date }
-import ./catalog { Catalog, Exercise, Required, Skill }
+import ./catalog { Catalog, Exercise, Required, Skill, Traffic }
 import ./estimate { Estimate }
 import ./names { Id }
 import ./record {
@@ -17,13 +17,14 @@ const grace_days = 7
 pub type Stage =
   | not_tested
   | in_doubt    // its latest mark was a prompt or a failure
-  | short       // it has too few successes
+  | short       // it has too few successes, or too few for its standard
   | not_secure  // it has the successes, but its estimate is low
   | ready
   | signed_off(SignOff)
 
-// A skill's successes, against the number that it needs.
+// A skill's successes in this traffic or heavier, against the number that it needs.
 pub data Tally {
+  traffic: Traffic,
   required: Required,
   successes: List<Success>,  // every unprompted one
   counted: List<Success>,    // those that count toward the sign-off
@@ -35,6 +36,7 @@ pub data Standing {
   estimate: Estimate,
   latest: Observation?,
   overall: Tally,
+  standard: Tally?,
 }
 
 pub fn Tally.missing(self) -> Int { @required - @counted.size }
@@ -45,11 +47,34 @@ pub fn Tally.would_gain(self, exercise: Id, date: Date) -> Bool {
   successes.counted(imagined, @required).size > @counted.size
 }
 
-spec fn is_on_record(success: Success, skill: Str, record: Record) -> Bool {
+pub fn Standing.missing_for_standard(self) -> Int { @standard?.missing() else 0 }
+
+// What a sign-off would rest on. A pass that's in both tallies is given once.
+pub fn Standing.evidence(self) -> List<Success> {
+  claim every success: Success {
+    result.has(success)
+      == (@overall.counted.has(success)
+        or (@standard is some(tallied) and tallied.counted.has(success)))
+  }
+
+  standard = @standard else return @overall.counted
+  @overall.counted + standard.counted.filter(success => not @overall.counted.has(success))
+}
+
+spec fn is_heavy_enough(traffic: Traffic, lightest: Traffic) -> Bool {
+  match lightest {
+    :light => true
+    :moderate => traffic is :moderate | :heavy
+    :heavy => traffic is :heavy
+  }
+}
+
+spec fn is_on_record(success: Success, skill: Str, lightest: Traffic, record: Record) -> Bool {
   any session in record.sessions {
     session.number == success.session
       and session.exercise == success.exercise
       and session.date == success.date
+      and is_heavy_enough(session.traffic, lightest)
       and session.findings.get(skill) is some(finding)
       and finding.mark is :pass
   }
@@ -64,7 +89,29 @@ pub spec fn earns_sign_off(
 ) -> Bool {
   evidence.size >= (skill.successes else catalog.successes)
     and successes.are_independent(evidence)
-    and every success in evidence { is_on_record(success, skill.id, record) }
+    and every success in evidence { is_on_record(success, skill.id, :light, record) }
+}
+
+// The same for the skill's standard, if it has one, in that traffic or heavier.
+pub spec fn meets_standard(
+  evidence: [Success],
+  skill: Skill,
+  catalog: Catalog,
+  record: Record,
+) -> Bool {
+  standard = (skill.standard else catalog.standard) else return true
+  if standard.traffic is :light { return true }
+  evidence.size >= standard.successes
+    and successes.are_independent(evidence)
+    and every success in evidence { is_on_record(success, skill.id, standard.traffic, record) }
+}
+
+// The passes that count are enough for the sign-off, and for any standard.
+pub spec fn has_its_passes(found: Standing, catalog: Catalog, record: Record) -> Bool {
+  earns_sign_off(found.overall.counted, found.skill, catalog, record) and match found.standard {
+    some(standard) => meets_standard(standard.counted, found.skill, catalog, record)
+    none => meets_standard([], found.skill, catalog, record)
+  }
 }
 
 // All that it takes to be put forward, from the sessions and the sign-offs alone.
@@ -75,16 +122,15 @@ pub spec fn is_due(catalog: Catalog, record: Record, skill: Skill, today: Date) 
   not record.sign_offs.has(skill.id)
     and latest.finding.mark is :pass
     and estimate_by(time.epoch_day(if is_recent { latest.date } else { today }), marks) >= 850_000
-    and any evidence: List<Success> { earns_sign_off(evidence, skill, catalog, record) }
+    and (any evidence: List<Success> { earns_sign_off(evidence, skill, catalog, record) })
+    and any evidence: List<Success> { meets_standard(evidence, skill, catalog, record) }
 }
 
 pub fn standing(catalog: Catalog, record: Record, skill: Skill, today: Date) -> Standing {
   claim result.skill == skill
   claim result.estimate == estimate_by(time.epoch_day(today), observed(record.sessions, skill.id))
   claim (result.stage is :ready) == is_due(catalog, record, skill, today)
-  claim if result.stage is :ready {
-    earns_sign_off(result.overall.counted, skill, catalog, record)
-  }
+  claim if result.stage is :ready { has_its_passes(result, catalog, record) }
 
   // Old successes don't put forward a skill that has since gone wrong, or faded for over a week.
   claim if result.stage is :ready {
@@ -94,21 +140,24 @@ pub fn standing(catalog: Catalog, record: Record, skill: Skill, today: Date) -> 
         or time.days_between(latest.date, today) <= 7)
   }
 
-  overall = tally(record, skill.id, catalog.required(skill))
+  overall = tally(record, skill.id, :light, catalog.required(skill))
+  standard = catalog.standard_for(skill)
+    .map(needed => tally(record, skill.id, needed.traffic, needed.successes))
+
   estimate = record.estimate_on(skill.id, today)
   latest = record.history(skill.id).last()
   stage: Stage = match latest {
     _ if record.sign_offs.get(skill.id) is some(sign_off) => :signed_off(sign_off)
     none => :not_tested
     some(seen) if seen.finding.mark is not :pass => :in_doubt
-    some(_) if overall.missing() > 0 => :short
+    some(_) if overall.missing() > 0 or (standard?.missing() else 0) > 0 => :short
     some(seen) => {
       judged_on = if time.days_between(seen.date, today) <= grace_days { seen.date } else { today }
       if is_secure(record.estimate_on(skill.id, judged_on)) { :ready } else { :not_secure }
     }
   }
 
-  Standing { skill, stage, estimate, latest, overall }
+  Standing { skill, stage, estimate, latest, overall, standard }
 }
 
 // In the catalog's order.
@@ -121,9 +170,7 @@ pub fn standings(catalog: Catalog, record: Record, today: Date) -> List<Standing
   }
 
   claim every each in result {
-    if each.stage is :ready {
-      earns_sign_off(each.overall.counted, each.skill, catalog, record)
-    }
+    if each.stage is :ready { has_its_passes(each, catalog, record) }
   }
 
   catalog.skills.map(skill => standing(catalog, record, skill, today))
@@ -148,6 +195,12 @@ pub proof fn only_a_pass_puts_forward(
   prove every evidence: List<Success> {
     if earns_sign_off(evidence, skill, catalog, after) {
       earns_sign_off(evidence, skill, catalog, before)
+    }
+  }
+
+  prove every evidence: List<Success> {
+    if meets_standard(evidence, skill, catalog, after) {
+      meets_standard(evidence, skill, catalog, before)
     }
   }
 }
@@ -193,20 +246,20 @@ pub fn is_signed_off_by(date: Date, skill: Str, record: Record) -> Bool {
 
 pub fn is_secure(chance: Estimate) -> Bool { estimate.percent(chance) >= secure_percent }
 
-fn tally(record: Record, skill: Str, required: Required) -> Tally {
-  all = unprompted_successes(record, skill)
-  Tally { required, successes: all, counted: successes.counted(all, required) }
+fn tally(record: Record, skill: Str, traffic: Traffic, required: Required) -> Tally {
+  all = unprompted_successes(record, skill, traffic)
+  Tally { traffic, required, successes: all, counted: successes.counted(all, required) }
 }
 
-fn unprompted_successes(record: Record, skill: Str) -> List<Success> {
-  claim every success in result { is_on_record(success, skill, record) }
+fn unprompted_successes(record: Record, skill: Str, lightest: Traffic) -> List<Success> {
+  claim every success in result { is_on_record(success, skill, lightest, record) }
   claim every success: Success {
-    if is_on_record(success, skill, record) { result.has(success) }
+    if is_on_record(success, skill, lightest, record) { result.has(success) }
   }
 
   record.sessions.filter_map(session => {
     finding = try session.findings.get(skill)
-    if finding.mark is not :pass { return none }
+    if finding.mark is not :pass or not session.traffic.is_at_least(lightest) { return none }
     Success { session: session.number, exercise: session.exercise, date: session.date }
   })
 }

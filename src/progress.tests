@@ -1,3 +1,4 @@
+import ./catalog { Standard }
 import ./estimate { Mark }
 import ./model { Model }
 import ./samples { DayNumber, Drill, Run, day, record_of, small_school }
@@ -35,15 +36,34 @@ test "a skill's own number of successes replaces the school's" {
   expect standings(school, record, day(3))[0].stage == :short
 }
 
+// Skill a needs two successes, and two in heavy traffic.
+fn heavy_stage_of_a(runs: [(Drill, DayNumber, Traffic)]) -> Stage {
+  var school = small_school(), record = Record.new()
+  school.standard = Standard { traffic: :heavy, successes: 2 }
+  for (drill, number, traffic) in runs {
+    Run { drill, day: number, result: :pass, traffic }.enter_in(edit record)
+  }
+
+  standings(school, record, day(6))[0].stage
+}
+
+test "a standard's passes go by the recorded traffic, on different exercises and days" {
+  expect heavy_stage_of_a([(:a, 1, :heavy), (:ab, 2, :heavy)]) == :ready
+  expect heavy_stage_of_a([(:a, 1, :heavy), (:ab_heavy, 2, :moderate)]) == :short
+  expect heavy_stage_of_a([(:a, 1, :heavy), (:a, 2, :heavy), (:ab, 3, :light)]) == :short
+  expect heavy_stage_of_a([(:a, 1, :heavy), (:ab, 1, :heavy), (:ab, 2, :light)]) == :short
+  expect heavy_stage_of_a([(:a, 1, :heavy), (:ab, 1, :heavy), (:a, 2, :heavy)]) == :ready
+}
+
 // Plain passes have a case of their own, so that skills often become ready.
-type Step = run(Run) | pass(Drill, DayNumber) | remove(position: u8)
+type Step = run(Run) | pass(Drill, DayNumber, Traffic?) | remove(position: u8)
 type Needed = Int where 1 <= it <= 4
 type Today = Int where 6 <= it <= 40
 
 fn Step.take_in(self, edit record: Record, edit model: Model) {
   run = match self {
     :run(given) => given
-    :pass(drill, number) => Run { drill, day: number, result: :pass }
+    :pass(drill, number, traffic) => Run { drill, day: number, result: :pass, traffic }
     :remove(position) => {
       if model.marks.is_empty() { return }
       number = model.marks[Int(position) % model.marks.size].session
@@ -61,10 +81,12 @@ fn expect_agreement(school: Catalog, record: Record, model: Model, today: Int) {
   for found in standings(school, record, day(today)) {
     id = found.skill.id
     required = found.skill.successes else school.successes
+    standard = found.skill.standard else school.standard
     expect found.estimate == model.estimate(id, today)
     expect found.latest?.session == model.latest(id)?.session
     expect found.overall.counted.size == model.successes(id, required)
-    expect "{found.stage}" == model.stage(id, required, today)
+    expect found.missing_for_standard() == model.lacks(id, standard)
+    expect "{found.stage}" == model.stage(id, required, standard, today)
   }
 }
 
@@ -72,11 +94,16 @@ test "every skill stands where a plain model says" (
   steps: List<Step>,
   usual: Needed,
   for_a: Needed?,
+  usual_standard: (Traffic, Needed)?,
+  standard_for_a: (Traffic, Needed)?,
   today: Today,
 ) {
   var school = small_school(), record = Record.new(), model = Model {}
   school.successes = usual
   school.skills[0].successes = for_a
+  school.standard = usual_standard.map(((traffic, successes)) => Standard { traffic, successes })
+  school.skills[0].standard =
+    standard_for_a.map(((traffic, successes)) => Standard { traffic, successes })
   for step in steps {
     step.take_in(edit record, edit model)
     expect_agreement(school, record, model, today)
@@ -88,7 +115,7 @@ test "a skill stays ready until the very day that it fades under 85%" {
   var school = small_school(), record = Record.new(), model = Model {}
   school.successes = each(1, 2, 3, 4)
   for at, drill in [Drill.a, :ab, :ab_heavy, :ac] {
-    Step.pass(drill, at + 1).take_in(edit record, edit model)
+    Step.pass(drill, at + 1, none).take_in(edit record, edit model)
   }
 
   for today in 4..40 { expect_agreement(school, record, model, today) }

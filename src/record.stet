@@ -309,16 +309,17 @@ pub fn Record.sign_off(edit self, catalog: Catalog, skill: Skill, instructor: Li
   // It stores who signed and when, and the numbers of the successes that earned it.
   claim if succeeds {
     made = @sign_offs[skill.id]
-    evidence = progress.standing(catalog, old self, skill, today).overall.counted
+    found = progress.standing(catalog, old self, skill, today)
     made.instructor == instructor
       and made.date == today
-      and is_permutation(made.sessions, evidence.map(success => success.session))
-      and progress.earns_sign_off(evidence, skill, catalog, self)
+      and is_permutation(made.sessions, found.evidence().map(success => success.session))
+      and found.skill == skill
+      and progress.has_its_passes(found, catalog, self)
   }
 
   standing = progress.standing(catalog, self, skill, today)
   if standing.stage is not :ready { fail NotReady {} }
-  sessions = standing.overall.counted.map(success => success.session).sorted()
+  sessions = standing.evidence().map(success => success.session).sorted()
   @sign_offs[skill.id] = SignOff { instructor, date: today, sessions }
 }
 

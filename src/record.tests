@@ -1,3 +1,4 @@
+import ./catalog { Standard }
 import ./estimate { Mark }
 import ./samples { DayNumber, Drill, Run, day, record_of, small_school }
 
@@ -75,6 +76,16 @@ test "a sign-off stores the successes that count, and no other sessions" {
 
   record.sign_off(small_school(), small_school().skills[0], "Ruiz", day(4))
   expect record.sign_offs["a"] == SignOff { instructor: "Ruiz", date: day(4), sessions: [2, 5] }
+}
+
+test "a sign-off also stores its standard's passes, and one that's in both lists once" {
+  var school = small_school()
+  school.standard = Standard { traffic: :heavy, successes: 2 }
+  var record = record_of([(:a, 1, :pass), (:ab_heavy, 2, :pass), (:ab, 3, :pass)])
+  expect record.sign_off(school, school.skills[0], "Ruiz", day(4)) fails NotReady {}
+  Run { drill: :a, day: 4, result: :pass, traffic: :heavy }.enter_in(edit record)
+  record.sign_off(school, school.skills[0], "Ruiz", day(4))
+  expect record.sign_offs["a"].sessions == [1, 2, 4]
 }
 
 test "a session stays while a sign-off rests on it" {

@@ -1,11 +1,11 @@
 // The wording of the commands' reports.
 import time { Date }
 import unicode
-import ./catalog { Catalog, Exercise }
+import ./catalog { Catalog, Exercise, Traffic }
 import ./estimate { Estimate }
 import ./marking { Finding, InvalidSheet }
 import ./names { Id }
-import ./progress { Standing }
+import ./progress { Standing, Tally }
 import ./record { CannotRemove, Record, Session }
 
 pub fn catalog_check(catalog: Catalog) -> Text {
@@ -78,15 +78,36 @@ pub fn status(standings: [Standing]) -> Text {
 }
 
 pub fn stage_text(standing: Standing) -> Text {
-  missing = standing.overall.missing()
   match standing.stage {
     :not_tested => "not tested"
     :in_doubt => "in doubt after its latest mark"
-    :short => "needs {missing.with_noun("more success", "more successes")}"
+    :short => "needs {missing_successes(standing)}"
     :not_secure => "needs an estimate of {progress.secure_percent}%"
     :ready => "ready for sign-off"
     :signed_off(sign_off) => "signed off by {sign_off.instructor} on {sign_off.date}"
   }
+}
+
+fn missing_successes(standing: Standing) -> Text {
+  missing = standing.overall.missing()
+  if standing.standard is some(standard) and standard.missing() > 0 {
+    traffic = in_traffic(standard.traffic)
+    if missing > standard.missing() {
+      return "{more_successes(missing)}, {standard.missing()} {traffic}"
+    }
+
+    return "{more_successes(standard.missing())} {traffic}"
+  }
+
+  more_successes(missing)
+}
+
+fn more_successes(count: Int) -> Text { count.with_noun("more success", "more successes") }
+
+pub table in_traffic(lightest: Traffic) -> Str {
+  :light    => "in any traffic"
+  :moderate => "in moderate or heavy traffic"
+  :heavy    => "in heavy traffic"
 }
 
 pub fn refresh_list(due: [Standing]) -> Text {
@@ -100,13 +121,22 @@ pub fn ready_list(standings: [Standing]) -> Text {
   if ready.is_empty() { return "Ready for sign-off: none\n" }
   var text = "Ready for sign-off:\n"
   for standing in ready {
-    evidence = standing.overall.counted
-      .sorted_by(success => success.date)
-      .map(success => "{success.exercise} on {success.date}")
-    text.add("  {standing.skill.id} ({percent(standing.estimate)}): passed {evidence.join(", ")}\n")
+    var evidence = counted_passes(standing.overall)
+    if standing.standard is some(standard) {
+      evidence.add("; {in_traffic(standard.traffic)}, {counted_passes(standard)}")
+    }
+
+    text.add("  {standing.skill.id} ({percent(standing.estimate)}): passed {evidence}\n")
   }
 
   text
+}
+
+fn counted_passes(tally: Tally) -> Text {
+  tally.counted
+    .sorted_by(success => success.date)
+    .map(success => "{success.exercise} on {success.date}")
+    .join(", ")
 }
 
 // Names the exercises that were waiting only for this skill.

@@ -35,8 +35,13 @@ pub fn day(number: Int) -> Date {
 pub type DayNumber = Int where 1 <= it <= 6
 pub type OwnMark = unmarked | passed | prompted | failed | untested
 
-// `marks` are for the exercise's skills, in order.
-pub data Run { drill: Drill, day: DayNumber, result: Mark, marks: [OwnMark; 3] = [:unmarked; 3] }
+pub data Run {
+  drill: Drill,
+  day: DayNumber,
+  result: Mark,
+  marks: [OwnMark; 3] = [:unmarked; 3],  // for the exercise's skills, in order
+  traffic: Traffic? = none,              // if it wasn't the catalog's
+}
 
 pub fn Run.entry(self) -> Entry {
   var sheet = Sheet { result: @result }
@@ -51,7 +56,7 @@ pub fn Run.entry(self) -> Entry {
     }
   }
 
-  Entry { date: day(@day), traffic: exercise.traffic, sheet }
+  Entry { date: day(@day), traffic: @traffic else exercise.traffic, sheet }
 }
 
 // A run that tests nothing, or whose poor result no skill can take, is refused, and leaves the
