@@ -359,6 +359,51 @@ test "a refusal gives the missing successes, and those that the standard lacks" 
   })
 }
 
+const raised_school: [u8] = embed "golden/raised.json"
+
+test "status says what each standard lacks, even after an earlier sign-off" with scenarios {
+  scenarios.run(main, autostart: false, files: [("catalog.json", radar_school)], () => {
+    _ = output("enroll ann")
+    _ = output("record ann R1 pass --traffic moderate --today 2027-01-01")
+    _ = output("record ann R2 pass --today 2027-01-02")
+    _ = output("sign-off ann radio --by R --today 2027-01-02")
+    write_file("catalog.json", raised_school)
+    for session in [
+      "S1 pass --today 2027-01-03",
+      "S2 pass --today 2027-01-03",
+      "S1 pass --traffic light --today 2027-01-04",
+      "V1 pass --today 2027-01-04",
+      "B1 pass --traffic moderate --today 2027-01-05",
+      "T1 pass --today 2027-01-05",
+      "B2 pass --today 2027-01-06",
+      "T2 pass --today 2027-01-06",
+      "T1 pass --today 2027-01-07",
+    ] {
+      _ = output("record ann {session}")
+    }
+
+    expect output("status ann --today 2027-01-07") == """
+      skill    estimate  successes  last tested  standing
+      radio         88%     2 of 2  2027-01-02   signed off by R on 2027-01-02, short of the standard
+      scan          93%     2 of 2  2027-01-04   needs 1 more success in heavy traffic
+      vector        77%     1 of 3  2027-01-04   needs 2 more successes, 1 in moderate or heavy traffic
+      handoff       90%     2 of 2  2027-01-06   needs 1 more success in heavy traffic
+      strips        89%     2 of 2  2027-01-07   ready for sign-off
+
+      Ready for sign-off:
+        strips (89%): passed T1 on 2027-01-05, T2 on 2027-01-06
+
+      """
+    expect_error(
+      "sign-off ann radio --by R --today 2027-01-07",
+      1,
+      "radio isn't up for sign-off: signed off by R on 2027-01-02",
+    )
+    _ = output("record ann R1 pass --traffic heavy --today 2027-01-07")
+    expect output("status ann --today 2027-01-07").contains("signed off by R on 2027-01-02\n")
+  })
+}
+
 // The simulated clock starts at 09:00 UTC on March 1. The wrong day could make two successes of
 // one.
 test "a session is dated by the school's own clock" with scenarios {

@@ -70,11 +70,17 @@ pub fn status(standings: [Standing]) -> Text {
     percent(standing.estimate),
     "{standing.overall.counted.size} of {standing.overall.required}",
     if standing.latest is some(seen) { "{seen.date}" } else { "never" },
-    stage_text(standing),
+    status_text(standing),
   ]))
 
   table = unicode.format_table([heading] + rows, [:left, :right, :right, :left, :left])
   "{table}\n{ready_list(standings)}"
+}
+
+// A sign-off stands even if the standard has since been added or raised.
+fn status_text(standing: Standing) -> Text {
+  is_short = standing.stage is :signed_off(_) and standing.missing_for_standard() > 0
+  "{stage_text(standing)}{if is_short { ", short of the standard" } else { "" }}"
 }
 
 pub fn stage_text(standing: Standing) -> Text {
