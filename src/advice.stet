@@ -4,7 +4,7 @@ import time { Date }
 import ./catalog { Catalog, Exercise }
 import ./estimate { Chance, Estimate }
 import ./names { Id }
-import ./progress { Standing }
+import ./progress { Standing, Tally }
 import ./record { Record, apart_from, estimate_by, is_latest, observed }
 
 // A skill that's signed off is refreshed once its estimate is under this.
@@ -13,14 +13,20 @@ const rusty_percent = 60
 pub type Purpose = isolate | refresh | confirm | introduce
 
 // When an unprompted pass would add to the successes that count, from best to worst.
-pub type Gain = today | another_day | not_needed | nothing
+pub type Gain =
+  | today
+  | another_day
+  | not_needed
+  | nothing
+  | too_light  // only a pass toward the standard would count, and the exercise is lighter than that
 
 pub data Recommendation {
   exercise: Exercise,
   focus: Id,
   purpose: Purpose,
   gain: Gain,
-  others: Chance,  // that the exercise's other skills all go well
+  is_for_standard: Bool,  // the gain is one of the standard's passes
+  others: Chance,         // that the exercise's other skills all go well
   last_run: Date?,
 }
 
@@ -146,11 +152,12 @@ fn best_for(
   focus = standing.skill.id
   candidates = open.filter_map(exercise => {
     if not exercise.skills.has(focus) { return none }
-    gain = gain_from(standing, exercise.id, today)
-    if purpose is :confirm and gain is :nothing { return none }
+    (gain, is_for_standard) = gain_from(standing, exercise, today)
+    if purpose is :confirm and gain is :nothing | :too_light { return none }
     rest = exercise.skills.filter(skill => skill != focus).map(skill => estimates[skill])
     others = estimate.chance_all_go_well(rest, exercise.traffic)
-    Recommendation { exercise, focus, purpose, gain, others, last_run: last_runs.get(exercise.id) }
+    last_run = last_runs.get(exercise.id)
+    Recommendation { exercise, focus, purpose, gain, is_for_standard, others, last_run }
   })
 
   candidates.min_by(candidate => candidate.preference())
@@ -167,11 +174,29 @@ fn Recommendation.preference(self) -> (Int, Int, Int, Int) {
   }
 }
 
-fn gain_from(standing: Standing, exercise: Id, today: Date) -> Gain {
-  if standing.stage is :signed_off(_) or standing.overall.missing() == 0 { return :not_needed }
+// When a pass would count, and whether it would then count toward the standard. The standard's
+// passes are successes too, so others only count while more are missing than those will bring.
+fn gain_from(standing: Standing, exercise: Exercise, today: Date) -> (Gain, Bool) {
+  if standing.stage is :signed_off(_) { return (:not_needed, false) }
+  needs_others = standing.overall.missing() > standing.missing_for_standard()
+  overall: Gain = if needs_others {
+    gain_in(standing.overall, exercise, today)
+  } else {
+    :not_needed
+  }
 
-  if standing.overall.would_gain(exercise, today) { return :today }
-  if today.plus_days(1) is some(tomorrow) and standing.overall.would_gain(exercise, tomorrow) {
+  standard = standing.standard else return (overall, false)
+  if standard.missing() == 0 { return (overall, false) }
+
+  toward_standard = gain_in(standard, exercise, today)
+  if needs_others and Int(overall) < Int(toward_standard) { return (overall, false) }
+  (toward_standard, toward_standard is :today | :another_day)
+}
+
+fn gain_in(tally: Tally, exercise: Exercise, today: Date) -> Gain {
+  if not exercise.traffic.is_at_least(tally.traffic) { return :too_light }
+  if tally.would_gain(exercise.id, today) { return :today }
+  if today.plus_days(1) is some(tomorrow) and tally.would_gain(exercise.id, tomorrow) {
     return :another_day
   }
 

@@ -1,4 +1,4 @@
-import ./catalog { Skill, Traffic }
+import ./catalog { Skill, Standard, Traffic }
 import ./estimate { Mark }
 import ./marking { Sheet }
 import ./record { Entry }
@@ -52,6 +52,20 @@ fn with_two_signed_off() -> Record {
   var record = record_of([(:ab, 1, :pass), (:ab_heavy, 2, :pass)])
   sign_off_all_ready(small_school(), edit record, day(2))
   record
+}
+
+test "a standard that's added later changes no advice while the sign-offs stand" {
+  var record = record_of([(:ab, 1, :pass), (:ab, 2, :pass), (:a, 3, :pass), (:b, 4, :pass)])
+  var school = small_school()
+  sign_off_all_ready(school, edit record, day(4))
+  expect record.sign_offs.size == 2
+  for at in 0..2 {
+    school.skills[at].standard = Standard { traffic: :heavy, successes: 1 }
+  }
+
+  run_on(edit record, :a, 5, each(Mark.all))
+  today = day(each(5, 200))
+  expect recommend(school, record, today) == recommend(small_school(), record, today)
 }
 
 fn run_on(edit record: Record, drill: Drill, on: Int, result: Mark, traffic: Traffic = :moderate) {

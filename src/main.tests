@@ -317,12 +317,20 @@ test "a sign-off needs its standard's passes, and then rests on them" with scena
   in_standards_school(() => {
     sign_off = "sign-off ann scan --by R --today 2027-01-08"
     expect_error(sign_off, 1, "scan isn't up for sign-off: needs 1 more success in heavy traffic")
-    expect output("record ann S1 pass --traffic heavy --today 2027-01-08").ends_with("""
+    expect output("record ann S1 pass --traffic heavy --today 2027-01-08") == """
+      Recorded session 7: S1 on 2027-01-08, heavy traffic
+        scan  pass  84%  ->  95%
+
+      Next: H1, Busy sector (heavy traffic), to confirm vector
+        vector is at 84%: it was last passed in V1 on 2027-01-07.
+        Of the open exercises that would count soonest, H1 has the least else to go wrong: scan (95%).
+        An unprompted pass would be success 2 of 2 in moderate or heavy traffic.
+
       Ready for sign-off:
         radio (87%): passed R1 on 2027-01-02, R2 on 2027-01-04
         scan (95%): passed R2 on 2027-01-04, S2 on 2027-01-05; in heavy traffic, S1 on 2027-01-08
 
-      """)
+      """
     expect output(sign_off) == "Signed off scan. This opens X1.\n"
     number = each(3, 4, 7)
     expect_error(
@@ -330,6 +338,40 @@ test "a sign-off needs its standard's passes, and then rests on them" with scena
       1,
       "the sign-off of scan rests on session {number}; withdraw it first",
     )
+  })
+}
+
+test "a skill that lacks only its standard is confirmed in that traffic" with scenarios {
+  in_standards_school(() => {
+    expect output("next ann --today 2027-01-08") == """
+      Next: H1, Busy sector (heavy traffic), to confirm scan
+        scan is at 84%: it was last passed in S2 on 2027-01-05.
+        Of the open exercises that would count soonest, H1 has the least else to go wrong: vector (84%).
+        An unprompted pass would be success 1 of 1 in heavy traffic.
+
+      Ready for sign-off:
+        radio (87%): passed R1 on 2027-01-02, R2 on 2027-01-04
+
+      """
+  })
+}
+
+test "a weakness is still isolated in light traffic, which can't meet the standard" with scenarios {
+  in_standards_school(() => {
+    expect output("record ann S1 fail --today 2027-01-08") == """
+      Recorded session 7: S1 on 2027-01-08, light traffic
+        scan  fail  84%  ->  30%
+
+      Next: S1, Strips (light traffic), to isolate scan
+        scan is at 30%: it went wrong in S1 on 2027-01-08.
+        S1 tests it alone, so the result will be clear.
+        Its traffic is too light to meet the standard.
+      Or: H1, Busy sector (heavy traffic), to confirm vector
+
+      Ready for sign-off:
+        radio (87%): passed R1 on 2027-01-02, R2 on 2027-01-04
+
+      """
   })
 }
 

@@ -1,7 +1,7 @@
 // Words the recommendation, with the reasons for the skill and for the exercise.
 import ./advice { Recommendation }
 import ./names { Id }
-import ./progress { Standing }
+import ./progress { Standing, Tally }
 import ./record { Observation }
 import ./report { percent }
 
@@ -70,14 +70,22 @@ fn why_this_exercise(choice: Recommendation, standings: [Standing]) -> Text {
 }
 
 fn what_a_pass_adds(choice: Recommendation, focus: Standing) -> Text? {
-  success = "success {focus.overall.counted.size + 1} of {focus.overall.required}"
+  success = if choice.is_for_standard and focus.standard is some(standard) {
+    "{next_success(standard)} {report.in_traffic(standard.traffic)}"
+  } else {
+    next_success(focus.overall)
+  }
+
   match choice.gain {
     :today => "An unprompted pass would be {success}."
     :another_day => "On another day, an unprompted pass would be {success}. Today it adds none."
     :nothing => "It has already counted toward the sign-off, so a pass adds no success."
+    :too_light => "Its traffic is too light to meet the standard."
     :not_needed => none
   }
 }
+
+fn next_success(tally: Tally) -> Text { "success {tally.counted.size + 1} of {tally.required}" }
 
 fn nothing_to_run(standings: [Standing]) -> Text {
   if standings.all(standing => standing.stage is :signed_off(_)) {

@@ -1,5 +1,6 @@
-import ./catalog { Catalog }
+import ./catalog { Catalog, Standard, Traffic }
 import ./estimate { Mark }
+import ./model { Model }
 import ./record { Record }
 import ./samples { DayNumber, Drill, Run, day, record_of, small_school }
 
@@ -68,6 +69,85 @@ test "a confirmation that's offered counts today, unless it says another day" (
     missing = successes_missing(record, skill)
     is_wasted = missing > 0 and successes_missing(passed, skill) == missing
     expect offer.contains("another day") == is_wasted
+  }
+}
+
+fn heavy_school(successes: Needed) -> Catalog {
+  Catalog { ..small_school(), successes: 3, standard: Standard { traffic: :heavy, successes } }
+}
+
+test "it says when a pass would count toward the standard only on another day" {
+  var record = Record.new()
+  Run { drill: :ab, day: 1, result: :pass, traffic: :heavy }.enter_in(edit record)
+  expect words(record, 1, heavy_school(3)).contains(
+    "On another day, an unprompted pass would be success 2 of 3 in heavy traffic. Today it adds none."
+  )
+}
+
+type Needed = Int where 1 <= it <= 3
+
+// What a pass of the drill at its usual traffic would be for the skill, by the model's counts.
+fn counts_as(model: Model, school: Catalog, skill: Str, drill: Drill, on: DayNumber) -> Text? {
+  standard = school.standard else panic("the test sets one")
+  var after = copy model
+  after.enter(Run { drill, day: on, result: :pass })
+  lacking = model.lacks(skill, standard)
+  if after.lacks(skill, standard) < lacking {
+    traffic = if standard.traffic is :heavy { "heavy" } else { "moderate or heavy" }
+    return "success {standard.successes - lacking + 1} of {standard.successes} in {traffic} traffic"
+  }
+
+  had = model.successes(skill, 3)
+  if 3 - had > lacking and after.successes(skill, 3) > had { return "success {had + 1} of 3" }
+  none
+}
+
+fn line_by_model(model: Model, school: Catalog, skill: Str, drill: Drill) -> Text? {
+  if counts_as(model, school, skill, drill, 5) is some(success) {
+    return "An unprompted pass would be {success}."
+  }
+
+  if counts_as(model, school, skill, drill, 6) is some(success) {
+    return "On another day, an unprompted pass would be {success}. Today it adds none."
+  }
+
+  (missing, lacking) = (3 - model.successes(skill, 3), model.lacks(skill, school.standard))
+  if missing == 0 and lacking == 0 { return none }
+  if missing <= lacking and school.standard?.traffic == :heavy and drill is not :ab_heavy {
+    return "Its traffic is too light to meet the standard."
+  }
+
+  "It has already counted toward the sign-off, so a pass adds no success."
+}
+
+type Earlier = Int where 3 <= it <= 5
+
+// With just one exercise in the catalog, the advice has to say what it makes of that one.
+test "what a pass would add, and whether that confirms a skill, is as a plain model says" (
+  runs: List<(Drill, Earlier, Traffic)>,
+  last_mark: Mark,
+  standard: (Traffic, Needed),
+) {
+  var school = heavy_school(1), record = Record.new(), model = Model {}
+  school.standard = Standard { traffic: standard.0, successes: standard.1 }
+  for at, (drill, number, traffic) in runs {
+    result: Mark = if at == runs.size - 1 { last_mark } else { :pass }
+    run = Run { drill, day: number, result, traffic }
+    run.enter_in(edit record)
+    model.enter(run)
+  }
+
+  focus = progress.standings(school, record, day(5))[0]
+  if focus.stage is :ready { return }
+  is_confirmed = model.latest("a") is some(latest)
+    and (latest.mark is :pass or model.estimate("a", 5) >= 850_000)
+  for drill in [Drill.a, :ab, :ab_heavy] {
+    school.exercises = [drill.exercise()]
+    line = line_by_model(model, school, "a", drill)
+    is_wasted = line is some(text) and not text.contains("would be")
+    offer = advice.recommend(school, record, day(5)).first_where(each => each.focus == "a")
+    expect (offer is none) == (is_confirmed and is_wasted)
+    if offer is some(choice) { expect what_a_pass_adds(choice, focus) == line }
   }
 }
 
