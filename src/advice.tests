@@ -176,8 +176,16 @@ fn id_of(text: Str) -> Id { Id.of(text) else panic("the tests use plain names") 
 test "in any catalog, a trainee who always passes gets every skill that isn't a dead end" (
   outlines: List<Outline>,
   needs_two: Bool,
+  standards: [(Traffic, Bool)?; 4],
 ) {
-  skills = Topic.all.map(topic => Skill { id: id_of(topic.name), title: "Skill", successes: none })
+  skills = Topic.all.map(topic => {
+    standard = standards[Int(topic)].map(((traffic, is_two)) => {
+      Standard { traffic, successes: if is_two and needs_two { 2 } else { 1 } }
+    })
+
+    Skill { id: id_of(topic.name), title: "Skill", successes: none, standard }
+  })
+
   exercises = List.filled_by(outlines.size, at => {
     Outline { first, second, after, traffic } = outlines[at]
     tested = Set.of([id_of(first.name), id_of(second.name)]).keys()
@@ -187,7 +195,8 @@ test "in any catalog, a trainee who always passes gets every skill that isn't a 
 
   school = Catalog { successes: if needs_two { 2 } else { 1 }, skills, exercises }
   record = follow_advice(school, 20)
-  expect skills.filter(skill => not record.sign_offs.has(skill.id)) == school.dead_ends()
+  expect skills.filter(skill => not record.sign_offs.has(skill.id))
+    == school.dead_ends().map(each => each.skill)
 }
 
 type Gap = Int where 1 <= it <= 30

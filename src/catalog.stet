@@ -94,22 +94,40 @@ fn first_repeat(ids: [Id]) -> Id? {
   none
 }
 
+// `standard` is given if enough of the skill's exercises will open, but too few at that standard.
+pub data DeadEnd { skill: Skill, standard: Standard? }
+
 // The skills that a trainee who follows the recommendations can never get signed off, because too
 // few of the exercises that test them ever open. Prerequisites that form a circle end up here.
-pub fn Catalog.dead_ends(self) -> List<Skill> {
+pub fn Catalog.dead_ends(self) -> List<DeadEnd> {
   var reachable = Set<Text>()
   loop {
-    var open_exercises = Map<Text, Int>()
+    var open = Map<Text, ExerciseCounts>()
     for exercise in @exercises {
       if not exercise.prerequisites.all(id => reachable.has(id)) { continue }
-      for id in exercise.skills { open_exercises.increment(id) }
+      for id in exercise.skills { open.get_or_insert(id, [0; 3])[Int(exercise.traffic)] += 1 }
     }
 
     before = reachable.size
+    var dead_ends = List<DeadEnd>()
     for skill in @skills {
-      if (open_exercises.get(skill.id) else 0) >= @required(skill) { reachable.add(skill.id) }
+      if @dead_end(skill, open.get(skill.id) else [0; 3]) is some(found) {
+        dead_ends.push(found)
+      } else {
+        reachable.add(skill.id)
+      }
     }
 
-    if reachable.size == before { return @skills.filter(skill => not reachable.has(skill.id)) }
+    if reachable.size == before { return dead_ends }
   }
+}
+
+// For each traffic, from the lightest.
+type ExerciseCounts = [Int; 3]
+
+fn Catalog.dead_end(self, skill: Skill, open: ExerciseCounts) -> DeadEnd? {
+  if open.sum() < @required(skill) { return DeadEnd { skill, standard: none } }
+  standard = try @standard_for(skill)
+  if open[Int(standard.traffic)..].sum() >= standard.successes { return none }
+  DeadEnd { skill, standard }
 }

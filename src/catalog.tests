@@ -13,7 +13,7 @@ fn mistake(from: Str, to: Str) -> Text {
 }
 
 fn dead_ends_after(from: Str, to: Str) -> Text {
-  edited(from, to).dead_ends().map(skill => "{skill.id}").join(" ")
+  edited(from, to).dead_ends().map(each => "{each.skill.id}").join(" ")
 }
 
 test "a skill's own number of successes overrides the school's" {
@@ -85,6 +85,14 @@ test "a standard has both of its fields, and no others" {
 test "a skill with too few exercises is a dead end, and so is what waits for it" {
   expect dead_ends_after(`arrivals", "successes": 2`, `arrivals", "successes": 3`) == "sequencing"
   expect dead_ends_after(`conflicts"`, `conflicts", "successes": 4`) == "separation sequencing"
+}
+
+// Vectoring's only heavy exercise is A2, which comes after its own sign-off.
+test "a standard that too few open exercises meet is a dead end, and so is what waits for it" {
+  skill = `"Radar vectoring"`
+  expect dead_ends_after(skill, "{skill}, {standard_json(:moderate, 2)}") == ""
+  expect dead_ends_after(skill, "{skill}, {standard_json(:heavy, 1)}")
+    == "vectoring separation sequencing"
 }
 
 test "prerequisites in a circle are dead ends" {

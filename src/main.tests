@@ -41,6 +41,23 @@ test "check counts the catalog, and warns of a dead end" with scenarios {
   })
 }
 
+const unmet_school: [u8] = embed "golden/unmet.json"
+
+test "check warns of a standard that can't be met, and of what waits for it" with scenarios {
+  in_example_school(() => {
+    write_file("catalog.json", unmet_school)
+    expect output("check") == """
+      The catalog has 4 skills and 5 exercises.
+      Warning: radio needs passes on 1 exercise in heavy traffic, but not that many will ever open.
+      Warning: scan needs passes on 2 exercises in moderate or heavy traffic, but not that many will ever open.
+      Warning: vector needs passes on 2 exercises, but not that many will ever open.
+
+      """
+    write_file("catalog.json", unmet_school.replace(`"successes": 1}`, `"successes": 3}`))
+    expect_error("check", 2, "catalog.json: radio's standard has 3 successes, but it only needs 2")
+  })
+}
+
 test "a catalog that's missing or wrong stops the command" with scenarios {
   in_example_school(() => {
     expect_error("check --school nowhere", 2, "nowhere/catalog.json: no such file or folder")

@@ -1,7 +1,7 @@
 // The wording of the commands' reports.
 import time { Date }
 import unicode
-import ./catalog { Catalog, Exercise, Traffic }
+import ./catalog { Catalog, DeadEnd, Exercise, Traffic }
 import ./estimate { Estimate }
 import ./marking { Finding, InvalidSheet }
 import ./names { Id }
@@ -11,8 +11,12 @@ import ./record { CannotRemove, Record, Session }
 pub fn catalog_check(catalog: Catalog) -> Text {
   skills = catalog.skills.size.with_noun("skill")
   var text = "The catalog has {skills} and {catalog.exercises.size.with_noun("exercise")}.\n"
-  for skill in catalog.dead_ends() {
-    needed = catalog.required(skill).with_noun("exercise")
+  for DeadEnd { skill, standard } in catalog.dead_ends() {
+    needed = match standard {
+      none => catalog.required(skill).with_noun("exercise")
+      some(unmet) => "{unmet.successes.with_noun("exercise")} {in_traffic(unmet.traffic)}"
+    }
+
     text.add("Warning: {skill.id} needs passes on {needed}, but not that many will ever open.\n")
   }
 
