@@ -1,7 +1,13 @@
 # Notes
 
 ## Open questions
-None.
+- **May the order change for a catalog without standards, so that rule 11 always holds?** There, rules
+  11 and 12 clash, and we keep 12. If about 50 skills lack only their estimate, and are confirmed in
+  light traffic, lowest first makes them take turns, and each fades by as much as a pass adds. For
+  example, take 50 skills that need two successes, with a light exercise each and one that tests them
+  all: a daily trainee never gets any signed off. A catalog with a standard leaves that order (see
+  below), since the ticket's "must hold" outranks its "the order is as now". The alternative is to do
+  so for every catalog, by dropping one condition in `advice.recommend`.
 
 ## Rules that must always hold
 1. A skill is put forward only after the required number of unprompted successes, each on a
@@ -20,7 +26,7 @@ None.
 10. No skill is put forward or signed off without its standard's passes, on different exercises and
     days.
 11. A trainee who passes the recommended exercise daily, and is signed off when ready, finishes any
-    catalog that `check` doesn't warn of.
+    catalog that `check` doesn't warn of, except where that clashes with rule 12 (see above).
 12. A catalog without standards is judged and advised on as it was before there were any.
 
 ## Other rules that a user would notice
@@ -62,6 +68,9 @@ None.
   and any skill is marked `--prompted`. The unmarked skills then get no mark at all.
 - A skill's own mark stands even if it disagrees with the exercise's result, unless that has the
   session refused under rule 8. Sessions that are already saved aren't checked for it.
+- In a catalog with any standard, the skills that lack only their estimate are confirmed first, and
+  highest first, while there are too many to take turns. That's when one of them, left at 85% for a day
+  for each of them, wouldn't be brought back to 85% by its exercise: 49 skills, in light traffic.
 - A confirmation that couldn't count until another day is recommended last, and says so. One that
   could never count isn't recommended.
 - The seven days are only about readiness. After a poor mark, a skill is isolated as soon as today's

@@ -95,15 +95,33 @@ pub fn recommend(catalog: Catalog, record: Record, today: Date) -> List<Recommen
     }
   }
 
-  standings
-    .filter_map(standing => best_for(standing, open, estimates, last_runs, today))
-    .sorted_by(
-      each => (
-        urgency(each.purpose, each.gain, just_refreshed),
-        estimates[each.focus],
-        -each.others,
-      )
+  best = standings.filter_map(standing => best_for(standing, open, estimates, last_runs, today))
+
+  // A catalog without standards has to keep its order, even where that never finishes.
+  is_crowded = standings.any(standing => standing.standard is not none) and turns_are_too_slow(best)
+  best.sorted_by(each => {
+    chance = estimates[each.focus]
+    rank = if is_crowded and each.only_raises_estimate() { -chance } else { chance }
+    (urgency(each.purpose, each.gain, just_refreshed), rank, -each.others)
+  })
+}
+
+fn Recommendation.only_raises_estimate(self) -> Bool {
+  @purpose is :confirm and @gain is :not_needed
+}
+
+// Lowest first makes the skills that lack only their estimate take turns. With a session a day and
+// too many of them, a skill fades between its turns by more than a pass adds, and never gets to
+// 85%.
+fn turns_are_too_slow(recommendations: [Recommendation]) -> Bool {
+  waiting = recommendations.filter(each => each.only_raises_estimate())
+  secure = progress.secure_percent * estimate.certain / 100
+  faded = estimate.after_idle_days(secure, waiting.size)
+  waiting.any(each => {
+    not progress.is_secure(
+      estimate.after_mark(faded, :pass, each.exercise.traffic, estimate.certain)
     )
+  })
 }
 
 fn latest_was_refresh(record: Record) -> Bool {

@@ -217,3 +217,44 @@ test "however many skills there are to keep fresh, a trainee who always passes f
   record = follow_advice(Catalog { successes: 2, skills, exercises }, 5 * length, gap: gap)
   expect record.sign_offs.size == length
 }
+
+// Each skill has two light exercises of its own, and one moderate exercise tests them all.
+fn wide_school(width: Int, standard: Standard?) -> Catalog {
+  skills =
+    List.filled_by(width, at => Skill { id: id_of("s{at}"), title: "Skill", successes: none })
+  var exercises = List.filled_by(2 * width, at => {
+    Exercise { id: id_of("E{at}"), title: "Drill", traffic: :light, skills: [skills[at / 2].id] }
+  })
+
+  all = skills.map(skill => skill.id)
+  exercises.push(Exercise { id: "All", title: "Drill", traffic: :moderate, skills: all })
+  Catalog { successes: 2, standard, skills, exercises }
+}
+
+const one_moderate = Standard { traffic: :moderate, successes: 1 }
+
+// The standard sends the trainee to the shared exercise, and then every skill needs confirming.
+test "a trainee finishes even if a standard leaves many skills to confirm at once" {
+  set_time_limit(120s)
+  width = each(48, 49, 60)
+  school = wide_school(width, each(none, one_moderate))
+  expect follow_advice(school, 600).sign_offs.size == width
+}
+
+test "the highest estimate goes first only with a standard, and 49 skills that would take turns" {
+  (width, standard, first) = each(
+    (48, one_moderate, "s0"),
+    (49, one_moderate, "s48"),
+    (49, Standard { traffic: :light, successes: 1 }, "s0"),
+  )
+
+  school = wide_school(width, standard)
+  var record = Record.new()
+  own = List.filled_by(width, at => school.exercises[2 * at])
+  for at, exercise in [school.exercises[2 * width]] + own {
+    entry = Entry { date: day(at), traffic: exercise.traffic, sheet: Sheet { result: :pass } }
+    record.enter(exercise, entry)
+  }
+
+  expect recommend(school, record, day(200))[0].focus == first
+}
