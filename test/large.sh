@@ -48,3 +48,17 @@ expect 'Signed off s0' sign-off ann s0 --by Ruiz
 expect 'Withdrew' withdraw ann s0
 expect 'Removed session 1:' remove ann 1
 expect 'session 20002' history ann
+
+# The same school with a standard, which every skill lacks at first, and then has.
+with_standard() {
+  sed "s/^{/{\"standard\": {\"traffic\": \"$1\", \"successes\": 20}, /" plain.json > catalog.json
+}
+
+sed 's/"moderate"/"heavy"/g' catalog.json > plain.json
+with_standard heavy
+expect '200 skills and 2,000 exercises' check
+expect 'needs 20 more successes in heavy traffic' status ann
+expect 'of 20 in heavy traffic.' record ann e2 pass
+with_standard moderate
+expect '; in moderate or heavy traffic, ' next ann
+expect 'Signed off s0' sign-off ann s0 --by Ruiz
