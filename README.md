@@ -53,6 +53,21 @@ run of an exercise on one day.
 has its `traffic` (`light`, `moderate` or `heavy`), the `skills` that it tests, and any
 `prerequisites`, which are skills.
 
+**A standard** has a skill seen under load before it's put forward. Give one to a skill, or at the
+catalog's top for the skills without their own:
+
+    {"id": "scanning", "title": "Scanning", "standard": {"traffic": "heavy", "successes": 1}}
+
+The skill then also needs that many unprompted passes in that traffic or heavier, no two sharing an
+exercise or a day. They go by the traffic that was recorded, and may also be among its required
+successes. Both fields are needed, and the number is from 1 to the skill's required successes. A
+standard of `light` acts as none. The ready list gives both sets of passes, and a sign-off rests on both:
+
+    scanning (95%): passed R2 on 2027-01-04, S2 on 2027-01-05; in heavy traffic, S1 on 2027-01-08
+
+`check` warns if too few exercises in that traffic will ever open. If you add or raise a standard
+mid-course, sign-offs stand, and `status` marks those that are `short of the standard`.
+
 It exits with 1 if it refuses a request, 2 for a bad command line or file, and 3 if the work was done
 but the report couldn't be printed.
 
@@ -61,23 +76,29 @@ but the report couldn't be printed.
   mark revises it by Bayes' rule. Heavy traffic makes a pass count for more and a failure for less.
   A prompt counts as half a failure. Shared blame falls mostly on the skills that were already weak.
 - Without practice, an estimate fades halfway back to 30% every 90 days.
-- A skill is ready once it has its successes, its latest mark is an unprompted pass, and its estimate
-  is at least 85%. Through the seventh day after that mark's session, this goes by the estimate that
-  the mark left on its own day, and after that by today's. Printed percentages are always today's, so
-  a skill can be ready at 82%.
+- A skill is ready once it has its successes and any standard's passes, its latest mark is an
+  unprompted pass, and its estimate is at least 85%. Through the seventh day after that mark's session,
+  this goes by the estimate that the mark left on its own day, and after that by today's. Printed
+  percentages are always today's, so a skill can be ready at 82%.
 - It recommends, in this order: isolating a skill that's under 85% after a poor mark, confirming
   progress, refreshing a skill that's signed off but under 60%, introducing a new skill, and a
   confirmation that has to wait for another day. If the latest session was a refresh, introducing
   comes before refreshing. The lowest estimate goes first. Then it picks the open exercise whose other
   skills are likeliest to go well.
+- While a skill lacks passes for its standard, it's confirmed with an exercise that would add one, by
+  the catalog's traffic. Another success will do only while more of those are missing than of the
+  standard's passes. If a catalog has a standard, and so many skills lack only their estimate that they'd
+  fade too far while taking turns (49, in light traffic), the highest of them is confirmed first.
 
 ## What's proved, and what's tested
 Proved, for the functions that make these decisions and for any record that has been read:
 - **Being put forward.** A skill is ready exactly when it isn't signed off, its latest mark is an
   unprompted pass, its estimate is at least 85%, and the record has its required number of unprompted
-  passes, no two of which share an exercise or a day. If there's such a set of passes, it's found. The
-  estimate is that of the latest mark's day through the seventh day after it, and then today's. A skill
-  that's ready stays so through that seventh day, if the record and the catalog don't change.
+  passes, no two of which share an exercise or a day. If it has a standard, the record also has to have
+  that number of such passes that were recorded in that traffic or heavier. If there are such sets of
+  passes, they're found. The estimate is that of the latest mark's day through the seventh day after
+  it, and then today's. A skill that's ready stays so through that seventh day, if the record and the
+  catalog don't change.
 - **Prerequisites.** Every exercise that's recommended is in the catalog, and all its prerequisites
   were signed off on or before that day.
 - **Refreshing.** Among the recommendations, no refresh comes ahead of a confirmation, unless that's
@@ -95,8 +116,8 @@ Proved, for the functions that make these decisions and for any record that has 
   skill. No two sessions in a record have one number. Only removing takes a session out, and it takes
   just the one asked for. Nothing alters a session or reorders them.
 - **Sign-offs.** Signing off succeeds exactly when the skill is ready, and stores the instructor, the
-  day and the sessions that earned it. Those can't be removed while it stands. Nothing else makes a
-  sign-off, and only withdrawing that skill's takes one away.
+  day and the sessions that earned it, including its standard's passes. Those can't be removed while it
+  stands. Nothing else makes a sign-off, and only withdrawing that skill's takes one away.
 
 It's also proved that each of those four changes is made only when its own command was typed, and that
 `check`, `next`, `status` and `history` write nothing. The compiler checks that files are only written
@@ -116,10 +137,15 @@ Only tested:
 - The estimates' values and the sharing of blame. They're compared, along with every skill's standing,
   with a plain model in src/model.tests that shares no code with them.
 - The choice of the recommendations and their purposes, which must wait for another day, the rest of
-  their order, and that there is one whenever it would help. Simulated trainees who pass an exercise
-  every day finish any catalog of four skills that can be finished, and others have a hidden weakness
-  found in the example. With a session every 30 days, they finish the example, and catalogs of up to
-  12 skills that are tested one at a time. One who trains far less often may never reach 85%.
+  their order, and that there is one whenever it would help. What a pass would add to a standard is
+  compared with the plain model.
+- That trainees finish, and `check`'s warnings. Simulated trainees who pass an exercise every day get
+  just the skills that `check` doesn't warn of, in generated catalogs of four skills, with standards and
+  without. They also finish catalogs of up to 60 skills that a standard leaves to be confirmed at once.
+  In a catalog without standards, about 50 such skills can keep each other under 85% for ever. Other
+  trainees have a hidden weakness found in the example. With a session every 30 days, they finish the example,
+  and catalogs of up to 12 skills that are tested one at a time. One who trains far less often may never
+  reach 85%.
 - Reading the command line and the catalog, passing them to the functions above, turning a record into
   JSON and back, today's date, and all that's printed.
 - That a change is saved whole or not at all through a crash, a power cut or a disk failure, that a
