@@ -1,13 +1,11 @@
 # Notes
 
 ## Open questions
-- **May the order change for a catalog without standards, so that rule 11 always holds?** There, rules
-  11 and 12 clash, and we keep 12. If about 50 skills lack only their estimate, and are confirmed in
-  light traffic, lowest first makes them take turns, and each fades by as much as a pass adds. For
-  example, take 50 skills that need two successes, with a light exercise each and one that tests them
-  all: a daily trainee never gets any signed off. A catalog with a standard leaves that order (see
-  below), since the ticket's "must hold" outranks its "the order is as now". The alternative is to do
-  so for every catalog, by dropping one condition in `advice.recommend`.
+- **May `correct` take away a pass that a sign-off rests on?** The ticket doesn't refuse that, but rules
+  1 and 10 outrank it. Moving one of two such passes to the other's day, or to after the sign-off, or
+  making a standard's pass too light, would leave a skill signed off without its passes. So just those
+  corrections are refused, with `remove`'s message, until the sign-off is withdrawn (rule 13). The
+  alternatives are to let them through, or to refuse every change to such a session.
 
 ## Rules that must always hold
 1. A skill is put forward only after the required number of unprompted successes, each on a
@@ -26,8 +24,11 @@
 10. No skill is put forward or signed off without its standard's passes, on different exercises and
     days.
 11. A trainee who passes the recommended exercise daily, and is signed off when ready, finishes any
-    catalog that `check` doesn't warn of, except where that clashes with rule 12 (see above).
-12. A catalog without standards is judged and advised on as it was before there were any.
+    catalog that `check` doesn't warn of.
+12. A catalog without standards is judged and advised on as it was before there were any, except for
+    the order when too many skills would take turns.
+13. A correction never loses or alters a mark, moves the estimate of a skill that the session didn't
+    test, or costs a standing sign-off a pass that it needs.
 
 ## Other rules that a user would notice
 - No two of the successes that count share an exercise, and no two share a day. Passing A, B and C on
@@ -45,6 +46,12 @@
 - While a skill that isn't signed off lacks passes for its standard, the advice counts a pass that adds
   one of those. It counts another success only while more of those are missing than of the standard's.
   A pass that would count either way is described by the standard's numbers.
+- For a correction, a sign-off's passes are counted among the sessions that it rests on, up to its own
+  day. Neither the successes nor the standard's passes may fall, if that leaves fewer than today's
+  catalog asks for. So `correct` reads the catalog, and a skill that has left it takes the school's
+  numbers. Other passes can't stand in, and what a correction does to an estimate doesn't matter.
+- `correct` refuses a `--date` after today even if the session already has it, and gives no note about
+  prerequisites.
 - Only a skill that's put forward can be signed off, even for a trainee who transfers in.
 - An exercise that was run before its prerequisites were signed off counts, and is recorded with a note.
 - A known weakness takes more of the blame for a later mixed failure, so the other skills fall less.
@@ -53,24 +60,25 @@
   and backdated, and a sign-off that's written into the file by hand is believed.
 - The model's numbers, in src/estimate.stet, stay as they are. They haven't been fitted to any trainees'
   results, and README.md has to say so.
-- A session keeps the skills and the traffic that it had when it was entered. Editing the catalog
-  doesn't rewrite it, but an exercise that's given a new id counts as a different exercise.
+- A session keeps the skills and the traffic that it had when it was entered. Only `correct` changes
+  its traffic. Editing the catalog doesn't rewrite it, but an exercise that's given a new id counts as
+  a different exercise.
 - A skill's share of the blame is fixed when the session is entered, from what was known on that
-  session's day. Entering or removing another session doesn't share it out again, since that would
-  move skills which the other session didn't test.
-- Sessions count in the order of their dates, and within a day in the order they were entered.
+  session's day. Entering, correcting or removing another session doesn't share it out again, since
+  that would move skills which the other session didn't test. Nor does correcting the session itself.
+- Sessions count in the order of their dates, and within a day in the order they were first entered.
 - Today is the machine's local date. A session can't be dated after it. If a record already has such a
-  session or sign-off, `record`, `next`, `status` and `sign-off` refuse until it's taken out or its
-  day comes.
+  session or sign-off, `record`, `next`, `status` and `sign-off` refuse until it's taken out, the
+  session is corrected or its day comes.
 - A sign-off opens exercises from its own day on. A session that's entered late has the note about
   prerequisites if it was run before that day.
 - A poor result counts as explained if any skill is marked `--fail`, or if the result is `prompted`
   and any skill is marked `--prompted`. The unmarked skills then get no mark at all.
 - A skill's own mark stands even if it disagrees with the exercise's result, unless that has the
   session refused under rule 8. Sessions that are already saved aren't checked for it.
-- In a catalog with any standard, the skills that lack only their estimate are confirmed first, and
-  highest first, while there are too many to take turns. That's when one of them, left at 85% for a day
-  for each of them, wouldn't be brought back to 85% by its exercise: 49 skills, in light traffic.
+- In every catalog, the skills that lack only their estimate are confirmed first, and highest first,
+  while there are too many to take turns. That's when one of them, left at 85% for a day for each of
+  them, wouldn't be brought back to 85% by its exercise: 49 skills, in light traffic.
 - A confirmation that couldn't count until another day is recommended last, and says so. One that
   could never count isn't recommended.
 - The seven days are only about readiness. After a poor mark, a skill is isolated as soon as today's
