@@ -87,8 +87,9 @@ but the report couldn't be printed.
   skills are likeliest to go well.
 - While a skill lacks passes for its standard, it's confirmed with an exercise that would add one, by
   the catalog's traffic. Another success will do only while more of those are missing than of the
-  standard's passes. If a catalog has a standard, and so many skills lack only their estimate that they'd
-  fade too far while taking turns (49, in light traffic), the highest of them is confirmed first.
+  standard's passes.
+- If so many skills lack only their estimate that they'd fade too far while taking turns (49, in light
+  traffic), the highest of them is confirmed first.
 
 ## What's proved, and what's tested
 Proved, for the functions that make these decisions and for any record that has been read:
@@ -141,11 +142,10 @@ Only tested:
   compared with the plain model.
 - That trainees finish, and `check`'s warnings. Simulated trainees who pass an exercise every day get
   just the skills that `check` doesn't warn of, in generated catalogs of four skills, with standards and
-  without. They also finish catalogs of up to 60 skills that a standard leaves to be confirmed at once.
-  In a catalog without standards, about 50 such skills can keep each other under 85% for ever. Other
-  trainees have a hidden weakness found in the example. With a session every 30 days, they finish the example,
-  and catalogs of up to 12 skills that are tested one at a time. One who trains far less often may never
-  reach 85%.
+  without. They also finish catalogs of up to 60 skills that are all to be confirmed at once, with a
+  standard and without. Other trainees have a hidden weakness found in the example. With a session every
+  30 days, they finish the example, and catalogs of up to 12 skills that are tested one at a time. One
+  who trains far less often may never reach 85%.
 - Reading the command line and the catalog, passing them to the functions above, turning a record into
   JSON and back, today's date, and all that's printed.
 - That a change is saved whole or not at all through a crash, a power cut or a disk failure, that a

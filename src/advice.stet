@@ -96,9 +96,7 @@ pub fn recommend(catalog: Catalog, record: Record, today: Date) -> List<Recommen
   }
 
   best = standings.filter_map(standing => best_for(standing, open, estimates, last_runs, today))
-
-  // A catalog without standards has to keep its order, even where that never finishes.
-  is_crowded = standings.any(standing => standing.standard is not none) and turns_are_too_slow(best)
+  is_crowded = turns_are_too_slow(best)
   best.sorted_by(each => {
     chance = estimates[each.focus]
     rank = if is_crowded and each.only_raises_estimate() { -chance } else { chance }

@@ -241,13 +241,19 @@ test "a trainee finishes even if a standard leaves many skills to confirm at onc
   expect follow_advice(school, 600).sign_offs.size == width
 }
 
-test "the highest estimate goes first only with a standard, and 49 skills that would take turns" {
-  (width, standard, first) = each(
-    (48, one_moderate, "s0"),
-    (49, one_moderate, "s48"),
-    (49, Standard { traffic: :light, successes: 1 }, "s0"),
-  )
+// Each skill needs two successes, so it has to be passed in the shared exercise as well as its own.
+test "a trainee finishes without a standard too, with many skills to confirm at once" {
+  set_time_limit(120s)
+  width = each(48, 49, 50, 60)
+  var school = wide_school(width, none)
+  school.exercises = List.filled_by(width + 1, at => school.exercises[2 * at])
+  school.exercises[width].traffic = :light
+  expect follow_advice(school, 600).sign_offs.size == width
+}
 
+test "the highest estimate goes first once 49 skills would take turns, whatever the standard" {
+  (width, first) = each((48, "s0"), (49, "s48"))
+  standard = each(none, one_moderate, Standard { traffic: :light, successes: 1 })
   school = wide_school(width, standard)
   var record = Record.new()
   own = List.filled_by(width, at => school.exercises[2 * at])

@@ -463,6 +463,40 @@ test "status says what each standard lacks, even after an earlier sign-off" with
   })
 }
 
+test "with 49 skills to take turns and no standard, the highest is confirmed first" with scenarios {
+  in_example_school(() => {
+    ids = List.filled_by(49, at => `"k` + "{at + 1}" + `"`)
+    skills = (ids + [`"z"`]).map(id => `{"title": "Skill", "id": ` + "{id}}")
+    exercises = List.filled_by(49, at => exercise_json("L{at + 1}", "light", ids[at]))
+      + [exercise_json("All", "light", ids.join(", ")), exercise_json("Z", "heavy", `"z"`)]
+    write_file(
+      "catalog.json",
+      """
+        \{"successes": 1, "skills": [{skills.join(", ")}], "exercises": [{exercises.join(", ")}]}
+        """,
+    )
+
+    _ = output("record ann All pass --today 2027-01-04")
+    _ = output("record ann L30 pass --today 2027-01-05")
+    expect output("next ann --today 2027-01-06") == """
+      Next: L30, Drill (light traffic), to confirm k30
+        k30 is at 76%, and needs 85%: it was last passed in L30 on 2027-01-05.
+        L30 tests it alone, so the result will be clear.
+      Or: L1, Drill (light traffic), to confirm k1
+      Or: L2, Drill (light traffic), to confirm k2
+
+      Ready for sign-off: none
+
+      """
+  })
+}
+
+fn exercise_json(id: Str, traffic: Str, skills: Str) -> Text {
+  """
+    \{"id": "{id}", "title": "Drill", "traffic": "{traffic}", "skills": [{skills}]}
+    """
+}
+
 // The simulated clock starts at 09:00 UTC on March 1. The wrong day could make two successes of
 // one.
 test "a session is dated by the school's own clock" with scenarios {
