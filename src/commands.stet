@@ -8,7 +8,7 @@ import ./marking { InvalidSheet, Sheet }
 import ./names { Id, Line }
 import ./progress
 import ./reasons
-import ./record { Entry, OutOfNumbers, Record }
+import ./record { Correction, Entry, OutOfNumbers, Record }
 import ./report
 import ./school
 
@@ -36,6 +36,14 @@ pub SessionOptions is cli.Cli {
   by as "--by NAME"
 }
 
+pub data CorrectionOptions {
+  date: Date?,        // the day that the session was run
+  traffic: Traffic?,  // the traffic that it was run in
+  again: Bool,        // this exercise was run more than once on the new day
+} where date is not none or traffic is not none, "give --date, --traffic or both"
+
+pub CorrectionOptions is cli.Cli { date as "--date DATE", traffic as "--traffic" }
+
 pub data SignOffOptions {
   by: Line,  // the instructor who signs
 }
@@ -62,7 +70,7 @@ pub fn record_session(
   exercise = catalog.exercises.first_where(exercise => exercise.id == exercise_id)
     else fail Refused { message: "the catalog has no exercise called {exercise_id}" }
   date = options.date else today
-  if date > today { fail Refused { message: "{date} is in the future" } }
+  refuse_if_future(date, today)
   SessionOptions { passed, prompted, failed, untested, .. } = options
   sheet = Sheet { result, passed, prompted, failed, untested }
   entry = Entry {
@@ -133,10 +141,36 @@ pub fn history(folder: Path, trainee: Id) -> Text {
 pub fn remove(folder: Path, trainee: Id, number: Int) -> Text {
   school.change_record(folder, trainee, (edit record) => {
     removed = record.remove(number) catch e {
-      fail Refused { message: report.cannot_remove(e, number) }
+      fail Refused { message: report.cannot_change(e, number) }
     }
 
     "Removed {report.session_heading(removed)}\n"
+  })
+}
+
+// A record from the future isn't refused here, since that's one of the slips to mend.
+pub fn correct(
+  folder: Path,
+  today: Date,
+  trainee: Id,
+  number: Int,
+  options: CorrectionOptions,
+) -> Text {
+  if options.date is some(date) { refuse_if_future(date, today) }
+  fix = Correction { date: options.date, traffic: options.traffic }
+  school.change_record(folder, trainee, (edit record) => {
+    if record.sessions.first_where(session => session.number == number) is some(was)
+        and options.date is some(date)
+        and date != was.date
+        and not options.again {
+      refuse_if_entered(record, was.exercise, date)
+    }
+
+    corrected = record.correct(number, fix) catch e {
+      fail Refused { message: report.cannot_change(e, number) }
+    }
+
+    "Corrected {report.session_heading(corrected)}\n"
   })
 }
 
@@ -145,6 +179,10 @@ fn next_steps(catalog: Catalog, record: Record, today: Date) -> Text {
   exercise = reasons.next_exercise(advice.recommend(catalog, record, today), standings)
   refreshes = report.refresh_list(advice.due_for_refresh(standings))
   "{exercise}{refreshes}\n{report.ready_list(standings)}"
+}
+
+fn refuse_if_future(date: Date, today: Date) {
+  if date > today { fail Refused { message: "{date} is in the future" } }
 }
 
 // A record from the future means that a clock or a date was wrong, so no estimate can be trusted.

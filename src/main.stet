@@ -5,7 +5,7 @@ import io
 import system
 import time { Date }
 import zone
-import ./commands { SessionOptions, SignOffOptions }
+import ./commands { CorrectionOptions, SessionOptions, SignOffOptions }
 import ./estimate { Mark }
 import ./names { Id }
 import ./record { Record }
@@ -19,6 +19,7 @@ claim never uses school.read_record except [commands.next, commands.status, comm
 claim never uses Record.from_saved except [school.read_record, school.change_record]
 claim never uses Record.enter except [commands.record_session]
 claim never uses Record.remove except [commands.remove]
+claim never uses Record.correct except [commands.correct]
 claim never uses Record.sign_off except [commands.sign_off]
 claim never uses Record.withdraw except [commands.withdraw]
 
@@ -48,6 +49,8 @@ type Command =
   | history(trainee: Id)
   // take out a session that was entered by mistake, by its number
   | remove(trainee: Id, session: Int)
+  // change a session's date or traffic, by its number
+  | correct(trainee: Id, session: Int, CorrectionOptions)
 
 Options is cli.Cli {
   school as "--school FOLDER", today as "--today DATE", command as "COMMAND"
@@ -58,6 +61,7 @@ fn run(options: Options) -> Text {
   claim if options.command is not :enroll(..) { school.enroll never called }
   claim if options.command is not :record(..) { Record.enter never called }
   claim if options.command is not :remove(..) { Record.remove never called }
+  claim if options.command is not :correct(..) { Record.correct never called }
   claim if options.command is not :sign_off(..) { Record.sign_off never called }
   claim if options.command is not :withdraw(..) { Record.withdraw never called }
   claim if options.command is :check | :enroll(..) | :next(..) | :status(..) | :history(..) {
@@ -77,6 +81,7 @@ fn run(options: Options) -> Text {
     :withdraw(trainee, skill) => commands.withdraw(folder, trainee, skill)
     :history(trainee) => commands.history(folder, trainee)
     :remove(trainee, session) => commands.remove(folder, trainee, session)
+    :correct(trainee, session, fix) => commands.correct(folder, today, trainee, session, fix)
   }
 }
 

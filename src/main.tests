@@ -76,6 +76,7 @@ test "every command tells the wrong folder from a trainee who isn't enrolled" wi
       "withdraw bob scanning",
       "history bob",
       "remove bob 1",
+      "correct bob 1 --traffic heavy",
     )
 
     expect_error(command, 1, "bob isn't enrolled")
@@ -565,6 +566,121 @@ test "a session that was entered by mistake can be removed" with scenarios {
   })
 }
 
+const slips_school = """
+  \{"successes": 2,
+   "skills": [\{"id": "radio", "title": "Radio"}, \{"id": "scan", "title": "Scanning"}, \{"id": "vector", "title": "Vectoring"}],
+   "exercises": [
+    \{"id": "B1", "title": "Radio drill", "traffic": "moderate", "skills": ["radio"]},
+    \{"id": "B2", "title": "Overflights", "traffic": "light", "skills": ["radio", "scan"]},
+    \{"id": "B3", "title": "Headings", "traffic": "light", "skills": ["scan", "vector"]},
+    \{"id": "B4", "title": "Departures", "traffic": "moderate", "skills": ["radio", "vector"]}]}
+  """
+
+// Ann has these sessions, numbered from 1.
+fn after_sessions(sessions: [Str], scene: fn()) {
+  scenarios.run(main, autostart: false, files: [("catalog.json", slips_school)], () => {
+    _ = output("enroll ann")
+    for session in sessions { _ = output("record ann {session}") }
+    scene()
+  })
+}
+
+test "a session that's given its right day counts on that day" with scenarios {
+  after_sessions(
+    ["B1 pass --today 2027-01-06", "B2 pass --by 'J. Ruiz' --today 2027-01-06"],
+    () => {
+      expect output("correct ann 2 --date 2027-01-05 --today 2027-01-06")
+        == "Corrected session 2: B2 on 2027-01-05, light traffic, marked by J. Ruiz\n"
+      expect output("status ann --today 2027-01-06") == """
+        skill   estimate  successes  last tested  standing
+        radio        85%     2 of 2  2027-01-06   ready for sign-off
+        scan         55%     1 of 2  2027-01-05   needs 1 more success
+        vector       30%     0 of 2  never        not tested
+
+        Ready for sign-off:
+          radio (85%): passed B2 on 2027-01-05, B1 on 2027-01-06
+
+        """
+    },
+  )
+}
+
+// The failure was entered first, though it's dated last.
+const failure_first: List<Text> = [
+  "B3 fail --today 2027-01-07",
+  "B2 pass --date 2027-01-04 --today 2027-01-07",
+  "B3 pass --date 2027-01-05 --today 2027-01-07",
+]
+
+test "a corrected session keeps its blame, and its place in the order of entry" with scenarios {
+  after_sessions(failure_first, () => {
+    correct = "correct ann 1 --date 2027-01-05 --traffic heavy --today 2027-01-08"
+    corrected = "Corrected session 1: B3 on 2027-01-05, heavy traffic\n"
+    expect output("{correct} --again") == corrected
+    expect output("status ann --today 2027-01-08") == """
+      skill   estimate  successes  last tested  standing
+      radio        54%     1 of 2  2027-01-04   needs 1 more success
+      scan         66%     2 of 2  2027-01-05   needs an estimate of 85%
+      vector       44%     1 of 2  2027-01-05   needs 1 more success
+
+      Ready for sign-off: none
+
+      """
+    expect output("history ann")
+      .contains("session 1: B3 on 2027-01-05, heavy traffic\n  scan    fail (shared)\n")
+
+    // It doesn't move this time, so the other run of that day is no reason to refuse it.
+    before = read_file("trainees/ann.json")
+    expect output(each(correct, "correct ann 1 --traffic heavy")) == corrected
+    expect read_file("trainees/ann.json") == before
+  })
+}
+
+test "a correction that's refused changes nothing" with scenarios {
+  after_sessions(failure_first, () => {
+    (arguments, message) = each(
+      ("4 --traffic heavy", "there's no session 4"),
+      ("1 --date 2027-01-09 --traffic moderate", "2027-01-09 is in the future"),
+      (
+        "1 --date 2027-01-05",
+        "session 3 is already B3 on 2027-01-05; add --again if this is another run",
+      ),
+    )
+
+    expect_error("correct ann {arguments} --today 2027-01-08", 1, message)
+  })
+}
+
+test "a correction needs a date or a traffic" with scenarios {
+  after_sessions(failure_first, () => {
+    result = run_command(each("correct ann 1", "correct ann 1 --again"))
+    expect (result.exit_code, result.stdout) == (2, "")
+    expect result.stderr.contains("give --date, --traffic or both")
+  })
+}
+
+test "a record with a session from the future can be corrected" with scenarios {
+  after_sessions(["B1 pass --today 2027-01-04", "B4 prompted --today 2027-01-25"], () => {
+    today = "--today 2027-01-05"
+    expect_error("correct ann 2 --date 2027-01-25 {today}", 1, "2027-01-25 is in the future")
+    expect output("correct ann 2 --traffic moderate {today}")
+      == "Corrected session 2: B4 on 2027-01-25, moderate traffic\n"
+    expect output("correct ann 2 --date 2027-01-05 {today}")
+      == "Corrected session 2: B4 on 2027-01-05, moderate traffic\n"
+    expect output("next ann {today}").contains("to isolate vector")
+  })
+}
+
+test "a correction can't take away a pass that a sign-off needs" with scenarios {
+  after_sessions(["B1 pass --today 2027-01-04", "B4 pass --today 2027-01-05"], () => {
+    _ = output("sign-off ann radio --by Ruiz --today 2027-01-06")
+    correct = "correct ann 2 --date {each("2027-01-04", "2027-01-07")} --again --today 2027-01-08"
+    expect_error(correct, 1, "the sign-off of radio rests on session 2; withdraw it first")
+    _ = output("withdraw ann radio")
+    expect output(correct).starts_with("Corrected session 2")
+  })
+}
+
 table BadRecord | arguments: Str                                | message: Str {
   trainee       | "bob B1 pass"                                 | "bob isn't enrolled"
   exercise      | "ann Z9 pass"                                 | "the catalog has no exercise called Z9"
@@ -723,6 +839,7 @@ table Change  | arguments: Str {
   record_fail | "record ann B4 fail --today 2027-01-05"
   sign_off    | "sign-off ann phraseology --by Ruiz --today 2027-01-05"
   remove      | "remove ann 1"
+  correct     | "correct ann 1 --date 2027-01-05 --traffic heavy --today 2027-01-05"
 }
 
 const reads: List<Text> = ["history ann", "status ann --today 2027-01-05", "history bob"]

@@ -71,6 +71,15 @@ pub fn Model.enter(edit self, run: Run) {
   }
 }
 
+// The marks keep their places in the order of entry, and their shares of the blame.
+pub fn Model.correct(edit self, session: Int, day: Int?, traffic: Traffic?) {
+  for edit given in @marks {
+    if given.session != session { continue }
+    given.day = day else given.day
+    given.traffic = traffic else given.traffic
+  }
+}
+
 // In millionths, at the end of the day.
 pub fn Model.estimate(self, skill: Str, today: Int) -> Int {
   own = @marks.filter(given => given.skill == skill)

@@ -1,6 +1,7 @@
 import ./catalog { Standard }
 import ./estimate { Mark }
 import ./model { Model }
+import ./record { Correction }
 import ./samples { DayNumber, Drill, Run, day, record_of, small_school }
 
 fn stage_of_a(runs: [(Drill, DayNumber, Mark)], on: Int = 6) -> Stage {
@@ -56,7 +57,12 @@ test "a standard's passes go by the recorded traffic, on different exercises and
 }
 
 // Plain passes have a case of their own, so that skills often become ready.
-type Step = run(Run) | pass(Drill, DayNumber, Traffic?) | remove(position: u8)
+type Step =
+  | run(Run)
+  | pass(Drill, DayNumber, Traffic?)
+  | remove(position: u8)
+  | correct(position: u8, DayNumber?, Traffic?)
+
 type Needed = Int where 1 <= it <= 4
 type Today = Int where 6 <= it <= 40
 
@@ -69,6 +75,13 @@ fn Step.take_in(self, edit record: Record, edit model: Model) {
       number = model.marks[Int(position) % model.marks.size].session
       _ = record.remove(number)
       model.marks.retain(given => given.session != number)
+      return
+    }
+    :correct(position, on, traffic) => {
+      if model.marks.is_empty() { return }
+      number = model.marks[Int(position) % model.marks.size].session
+      _ = record.correct(number, Correction { date: on.map(given => day(given)), traffic })
+      model.correct(number, on, traffic)
       return
     }
   }

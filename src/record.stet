@@ -48,7 +48,7 @@ pub type Record {
     every skill, _ in @sign_offs { (old @sign_offs).has(skill) }
   }
   // Nothing else loses or changes a session, or a sign-off.
-  claim every method except [remove] {
+  claim every method except [remove, correct] {
     (old @sessions).size <= @sessions.size
       and identical(@sessions[..(old @sessions).size], old @sessions)
   }
@@ -255,7 +255,7 @@ pub fn Record.enter(edit self, exercise: Exercise, entry: Entry) {
   update_estimates(edit @estimates, @sessions, findings.keys())
 }
 
-pub type CannotRemove = no_such_session | signed_off(skill: Text)
+pub type CannotChange = no_such_session | signed_off(skill: Text)
 
 // Takes out a session that was entered by mistake. Its number isn't used again.
 pub fn Record.remove(edit self, number: Int) -> Session {
@@ -283,15 +283,56 @@ pub fn Record.remove(edit self, number: Int) -> Session {
   }
 
   at = @sessions.find_where(session => session.number == number)
-    else fail CannotRemove.no_such_session
+    else fail CannotChange.no_such_session
   for skill, sign_off in @sign_offs {
-    if sign_off.sessions.has(number) { fail CannotRemove.signed_off(skill) }
+    if sign_off.sessions.has(number) { fail CannotChange.signed_off(skill) }
   }
 
   proof others_see_no_removal(@sessions, at)
   removed = @sessions.remove(at)
   update_estimates(edit @estimates, @sessions, removed.findings.keys())
   removed
+}
+
+// The session with that number has whichever of the date and the traffic was given. All else about
+// it, and every other session, is as it was and where it was.
+spec fn is_corrected(after: [Session], before: [Session], number: Int, fix: Correction) -> Bool {
+  after.size == before.size and every at, was in before {
+    date = fix.date else was.date
+    traffic = fix.traffic else was.traffic
+    identical(after[at], if was.number == number { Session { ..was, date, traffic } } else { was })
+  }
+}
+
+// What isn't given stays as it is.
+pub data Correction { date: Date? = none, traffic: Traffic? = none }
+
+// Mends a slip in a session's date or traffic, and returns the session as it now is.
+pub fn Record.correct(edit self, number: Int, fix: Correction) -> Session {
+  claim if fails { identical(self, old self) }
+  claim if succeeds { is_corrected(@sessions, old @sessions, number, fix) }
+  claim if succeeds {
+    result.number == number and any session in @sessions { identical(session, result) }
+  }
+
+  claim identical(@sign_offs, old @sign_offs) and @last_number == old @last_number
+  claim if succeeds {
+    every skill: Text {
+      result.findings.has(skill) or @estimates.get(skill) == (old @estimates).get(skill)
+    }
+  }
+
+  at = @sessions.find_where(session => session.number == number)
+    else fail CannotChange.no_such_session
+  was = @sessions[at]
+  now = Session { ..was, date: fix.date else was.date, traffic: fix.traffic else was.traffic }
+  for skill, sign_off in @sign_offs {
+    if sign_off.sessions.has(number) and now != was { fail CannotChange.signed_off(skill) }
+  }
+
+  @sessions[at] = now
+  update_estimates(edit @estimates, @sessions, now.findings.keys())
+  now
 }
 
 pub data NotReady {}

@@ -6,7 +6,7 @@ import ./estimate { Estimate }
 import ./marking { Finding, InvalidSheet }
 import ./names { Id }
 import ./progress { Standing, Tally }
-import ./record { CannotRemove, Record, Session }
+import ./record { CannotChange, Record, Session }
 
 pub fn catalog_check(catalog: Catalog) -> Text {
   skills = catalog.skills.size.with_noun("skill")
@@ -33,7 +33,7 @@ pub fn invalid_sheet(invalid: InvalidSheet, exercise: Exercise) -> Text {
   }
 }
 
-pub fn cannot_remove(reason: CannotRemove, number: Int) -> Text {
+pub fn cannot_change(reason: CannotChange, number: Int) -> Text {
   match reason {
     :no_such_session => "there's no session {number}"
     :signed_off(skill) => "the sign-off of {skill} rests on session {number}; withdraw it first"
