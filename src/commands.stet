@@ -156,6 +156,7 @@ pub fn correct(
   number: Int,
   options: CorrectionOptions,
 ) -> Text {
+  catalog = school.read_catalog(folder)
   if options.date is some(date) { refuse_if_future(date, today) }
   fix = Correction { date: options.date, traffic: options.traffic }
   school.change_record(folder, trainee, (edit record) => {
@@ -166,7 +167,7 @@ pub fn correct(
       refuse_if_entered(record, was.exercise, date)
     }
 
-    corrected = record.correct(number, fix) catch e {
+    corrected = record.correct(catalog, number, fix) catch e {
       fail Refused { message: report.cannot_change(e, number) }
     }
 

@@ -681,6 +681,39 @@ test "a correction can't take away a pass that a sign-off needs" with scenarios 
   })
 }
 
+test "any other correction of a sign-off's session goes through, and it stands" with scenarios {
+  after_sessions(["B1 pass --today 2027-01-04", "B4 pass --today 2027-01-05"], () => {
+    _ = output("sign-off ann radio --by Ruiz --today 2027-01-06")
+    (date, traffic) = each(
+      ("2027-01-05", "moderate"),
+      ("2027-01-05", "light"),
+      ("2027-01-03", "heavy"),
+      ("2027-01-06", "moderate"),
+    )
+
+    expect output("correct ann 2 --date {date} --traffic {traffic} --today 2027-01-08")
+      == "Corrected session 2: B4 on {date}, {traffic} traffic\n"
+    expect output("status ann --today 2027-01-08").contains("signed off by Ruiz on 2027-01-06\n")
+  })
+}
+
+test "a pass that a sign-off needs for its standard can't be made too light" with scenarios {
+  in_standards_school(() => {
+    _ = output("record ann S1 pass --traffic heavy --today 2027-01-08")
+    _ = output("sign-off ann scan --by R --today 2027-01-08")
+    expect_error(
+      "correct ann 7 --traffic moderate",
+      1,
+      "the sign-off of scan rests on session 7; withdraw it first",
+    )
+
+    // The standard's passes are counted by themselves, so it may share a day with another success.
+    _ = output("correct ann 7 --date 2027-01-05")
+    _ = output("correct ann 3 --traffic light")
+    expect output("status ann --today 2027-01-08").contains("signed off by R on 2027-01-08\n")
+  })
+}
+
 table BadRecord | arguments: Str                                | message: Str {
   trainee       | "bob B1 pass"                                 | "bob isn't enrolled"
   exercise      | "ann Z9 pass"                                 | "the catalog has no exercise called Z9"

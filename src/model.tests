@@ -131,6 +131,11 @@ pub fn Model.lacks(self, skill: Str, standard: Standard?) -> Int {
   successes - most_that_count(passes, successes)
 }
 
+// What's left if only these sessions are kept, up to this day.
+pub fn Model.only(self, sessions: [Int], day: Int) -> Model {
+  Model { marks: @marks.filter(given => sessions.has(given.session) and given.day <= day) }
+}
+
 fn most_that_count(passes: [ModelMark], required: Int) -> Int {
   pairs = Set.of(passes.map(given => (given.drill, given.day))).keys()
   var found = 0

@@ -55,8 +55,9 @@ pub type Record {
   claim every method except [withdraw] {
     every skill, sign_off in old @sign_offs { @sign_offs.get(skill) == sign_off }
   }
-  // A sign-off never loses its evidence.
-  claim every method {
+  // A sign-off never loses its evidence. `correct` has its own claim that enough of it still
+  // counts.
+  claim every method except [correct] {
     every _, sign_off in @sign_offs {
       every session in old @sessions {
         if sign_off.sessions.has(session.number) {
@@ -308,7 +309,7 @@ spec fn is_corrected(after: [Session], before: [Session], number: Int, fix: Corr
 pub data Correction { date: Date? = none, traffic: Traffic? = none }
 
 // Mends a slip in a session's date or traffic, and returns the session as it now is.
-pub fn Record.correct(edit self, number: Int, fix: Correction) -> Session {
+pub fn Record.correct(edit self, catalog: Catalog, number: Int, fix: Correction) -> Session {
   claim if fails { identical(self, old self) }
   claim if succeeds { is_corrected(@sessions, old @sessions, number, fix) }
   claim if succeeds {
@@ -322,17 +323,51 @@ pub fn Record.correct(edit self, number: Int, fix: Correction) -> Session {
     }
   }
 
-  at = @sessions.find_where(session => session.number == number)
-    else fail CannotChange.no_such_session
-  was = @sessions[at]
-  now = Session { ..was, date: fix.date else was.date, traffic: fix.traffic else was.traffic }
-  for skill, sign_off in @sign_offs {
-    if sign_off.sessions.has(number) and now != was { fail CannotChange.signed_off(skill) }
+  // No skill is left signed off without its passes, and that's the only other reason to refuse.
+  claim every skill, sign_off in @sign_offs {
+    progress.keeps_its_passes(sign_off, skill, catalog, old self, self)
   }
 
-  @sessions[at] = now
-  update_estimates(edit @estimates, @sessions, now.findings.keys())
-  now
+  claim succeeds == match (old @sessions).find_where(session => session.number == number) {
+    none => false
+    some(at) => every skill, sign_off in old @sign_offs {
+      progress.keeps_its_passes(
+        sign_off,
+        skill,
+        catalog,
+        old self,
+        (old self).with_correction(at, fix),
+      )
+    }
+  }
+
+  at = @sessions.find_where(session => session.number == number)
+    else fail CannotChange.no_such_session
+  corrected = @with_correction(at, fix)
+  for skill, sign_off in @sign_offs {
+    if sign_off.sessions.has(number)
+        and progress.loses_a_pass(sign_off, skill, catalog, self, corrected) {
+      fail CannotChange.signed_off(skill)
+    }
+  }
+
+  self = corrected
+  @sessions[at]
+}
+
+fn Record.with_correction(self, at: Int, fix: Correction) -> Record {
+  proved require 0 <= at < @sessions.size
+  claim is_corrected(result.sessions, @sessions, @sessions[at].number, fix)
+  claim identical(result.sign_offs, @sign_offs) and result.last_number == @last_number
+  claim every skill: Text {
+    @sessions[at].findings.has(skill) or result.estimates.get(skill) == @estimates.get(skill)
+  }
+
+  var sessions = copy @sessions, estimates = copy @estimates
+  if fix.date is some(date) { sessions[at].date = date }
+  if fix.traffic is some(traffic) { sessions[at].traffic = traffic }
+  update_estimates(edit estimates, sessions, sessions[at].findings.keys())
+  Record { sessions, estimates, sign_offs: @sign_offs, last_number: @last_number }
 }
 
 pub data NotReady {}
