@@ -45,6 +45,8 @@ expect 'Recorded session 20002' record ann e1 fail
 expect 'to isolate' next ann
 expect '20 of 20' status ann
 expect 'Signed off s0' sign-off ann s0 --by Ruiz
+# The sign-off rests on this session.
+expect 'Corrected session 201: e200 on 2014-12-31, light' correct ann 201 --date 2014-12-31 --traffic light
 expect 'Withdrew' withdraw ann s0
 expect 'Removed session 1:' remove ann 1
 expect 'session 20002' history ann

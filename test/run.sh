@@ -18,6 +18,7 @@ expect() {
 }
 
 expect 0 usage --help
+expect 0 'correct TRAINEE SESSION' --help
 expect 0 '6 skills and 11 exercises' check
 expect 2 'no such file or folder' check --school nowhere
 
