@@ -42,12 +42,24 @@ trainees/ there. To try it, copy [example/catalog.json](example/catalog.json) to
 | `status TRAINEE` | Shows each skill's estimate and successes |
 | `sign-off TRAINEE SKILL --by NAME` | Signs off a skill that's ready. `withdraw TRAINEE SKILL` takes that back |
 | `history TRAINEE` | Lists the sessions. `remove TRAINEE SESSION` takes out one that was a mistake |
+| `correct TRAINEE SESSION` | Gives a session a new `--date`, a new `--traffic`, or both |
 
 **Marks.** Give a skill its own mark with `--pass`, `--prompted` or `--fail`, or say that it never
 came up with `--untested`. The exercise's other skills take its result. They share the blame for a
 poor one, unless a skill's own mark already explains it. A poor result is refused if every tested
 skill is marked `--pass`. `record` also takes `--date`, `--traffic`, `--by`, and `--again` for a second
 run of an exercise on one day.
+
+**Corrections.** If you forgot `--date` or `--traffic`, mend the session by its number:
+
+    $ trainee correct ann 1 --date 2027-01-04 --traffic heavy --today 2027-01-06
+    Corrected session 1: B4 on 2027-01-04, heavy traffic
+
+It keeps its number, exercise, instructor, marks and shares of the blame, and its place within a day
+goes by when it was first entered. As in `record`, the date can't be after today, and a move to a day
+that already has that exercise needs `--again`. A correction is also refused if a sign-off would lose a
+pass that it needs, as when the pass would share a day with another, come after the sign-off, or be too
+light for the standard. Withdraw the sign-off first.
 
 **The catalog** gives the `successes` that a skill needs, which a skill may override. Each exercise
 has its `traffic` (`light`, `moderate` or `heavy`), the `skills` that it tests, and any
@@ -107,7 +119,8 @@ Proved, for the functions that make these decisions and for any record that has 
   before them if it wasn't.
 - **Estimates.** A skill's estimate is what its own marks give, by date and then in the order they were
   entered, with a night's fading between days. That holds after every change and every read, whatever
-  estimates the file had. Entering or removing a session doesn't move a skill that it didn't test.
+  estimates the file had. Entering, correcting or removing a session doesn't move a skill that it
+  didn't test.
 - **Setbacks.** However late a session is entered, it can't raise a skill's estimate or make the skill
   ready unless it gives that skill an unprompted pass, and then it can't lower the estimate. Staying
   away never raises an estimate, or makes a skill ready.
@@ -115,12 +128,18 @@ Proved, for the functions that make these decisions and for any record that has 
   skill that it didn't test, and a new number. (The overall result is only kept as the marks of the
   skills that take it.) One that's entered as prompted or failed has a poor mark for at least one
   skill. No two sessions in a record have one number. Only removing takes a session out, and it takes
-  just the one asked for. Nothing alters a session or reorders them.
+  just the one asked for. Only correcting alters a session, and nothing reorders them.
+- **Corrections.** A correction gives the session that was asked for the date and traffic that were
+  given. Its marks and shares of the blame, the other sessions and the sign-offs stay as they were. Among
+  the sessions that a sign-off rests on, up to its day, as many successes and passes for the standard
+  count as before, or at least as many as today's catalog asks for. A correction fails exactly when
+  that wouldn't be so or there's no such session, and then it changes nothing. The command's refusals of
+  a future date and of a repeated exercise are only tested.
 - **Sign-offs.** Signing off succeeds exactly when the skill is ready, and stores the instructor, the
   day and the sessions that earned it, including its standard's passes. Those can't be removed while it
   stands. Nothing else makes a sign-off, and only withdrawing that skill's takes one away.
 
-It's also proved that each of those four changes is made only when its own command was typed, and that
+It's also proved that each of those five changes is made only when its own command was typed, and that
 `check`, `next`, `status` and `history` write nothing. The compiler checks that files are only written
 by enrolling a trainee or saving a changed record.
 
@@ -136,7 +155,8 @@ Where the proofs stop:
 
 Only tested:
 - The estimates' values and the sharing of blame. They're compared, along with every skill's standing,
-  with a plain model in src/model.tests that shares no code with them.
+  with a plain model in src/model.tests that shares no code with them, as sessions are entered,
+  corrected and removed.
 - The choice of the recommendations and their purposes, which must wait for another day, the rest of
   their order, and that there is one whenever it would help. What a pass would add to a standard is
   compared with the plain model.
