@@ -105,45 +105,47 @@ but the report couldn't be printed.
 
 ## What's proved, and what's tested
 Proved, for the functions that make these decisions and for any record that has been read:
-- **Being put forward.** A skill is ready exactly when it isn't signed off, its latest mark is an
-  unprompted pass, its estimate is at least 85%, and the record has its required number of unprompted
-  passes, no two of which share an exercise or a day. If it has a standard, the record also has to have
-  that number of such passes that were recorded in that traffic or heavier. If there are such sets of
-  passes, they're found. The estimate is that of the latest mark's day through the seventh day after
-  it, and then today's. A skill that's ready stays so through that seventh day, if the record and the
-  catalog don't change.
+- **Being put forward.** A skill is ready exactly when all of these hold:
+  - It isn't signed off, and its latest mark is an unprompted pass.
+  - It has its required number of unprompted passes, no two sharing an exercise or a day.
+  - If it has a standard, it has the standard's number of such passes, recorded in that traffic or heavier.
+  - Its estimate is at least 85%. For seven days after its latest mark, this goes by the estimate on
+    that mark's day. So it stays ready through the seventh day, if the record and the catalog don't change.
 - **Prerequisites.** Every exercise that's recommended is in the catalog, and all its prerequisites
   were signed off on or before that day.
-- **Refreshing.** Among the recommendations, no refresh comes ahead of a confirmation, unless that's
-  marked for another day. Refreshes come after the new skills if the latest session was a refresh, and
-  before them if it wasn't.
+- **Refreshing.** No refresh is recommended ahead of a confirmation, unless that confirmation is marked
+  for another day. Refreshes come before new skills, but after them if the latest session was a refresh.
+  A session counts as one if it marked a skill that was signed off on an earlier day and was under 60%.
 - **Estimates.** A skill's estimate is what its own marks give, by date and then in the order they were
   entered, with a night's fading between days. That holds after every change and every read, whatever
   estimates the file had. Entering, correcting or removing a session doesn't move a skill that it
   didn't test.
-- **Setbacks.** However late a session is entered, it can't raise a skill's estimate or make the skill
-  ready unless it gives that skill an unprompted pass, and then it can't lower the estimate. Staying
-  away never raises an estimate, or makes a skill ready.
-- **Marks.** A session that's entered has the mark that the instructor gave each skill, none for a
-  skill that it didn't test, and a new number. (The overall result is only kept as the marks of the
-  skills that take it.) One that's entered as prompted or failed has a poor mark for at least one
-  skill. No two sessions in a record have one number. Only removing takes a session out, and it takes
-  just the one asked for. Only correcting alters a session, and nothing reorders them.
-- **Corrections.** A correction gives the session that was asked for the date and traffic that were
-  given. Its marks and shares of the blame, the other sessions and the sign-offs stay as they were. Among
-  the sessions that a sign-off rests on, up to its day, as many successes and passes for the standard
-  count as before, or at least as many as today's catalog asks for. A correction fails exactly when
-  that wouldn't be so or there's no such session, and then it changes nothing. The command's refusals of
-  a future date and of a repeated exercise are only tested.
+- **Setbacks.** Entering a session, however late, can only raise a skill's estimate or make it ready by
+  giving that skill an unprompted pass. Such a pass never lowers the estimate. Staying away never raises
+  an estimate, or makes a skill ready.
+- **Marks.** A session that's entered has the mark that the instructor gave each skill, and none for a
+  skill that it didn't test. Its overall result is only kept as the marks of the skills that take it, but
+  a prompted or failed session always has a prompt or a failure for some skill. Each session gets a new
+  number, and no two share one. Only removing takes a session out, and it takes just the one asked for.
+  Only correcting alters a session, and nothing changes the order in which they were entered.
+- **Corrections.** A correction sets the date and the traffic that were given, on the session that was
+  asked for. Its marks and shares of the blame, the other sessions and the sign-offs stay as they were.
+  It fails, and changes nothing, exactly when there's no such session or a sign-off would lose a pass
+  that it needs. That means being left with fewer successes, or fewer passes for the standard, than it
+  had and than today's catalog asks for. Only the sessions that the sign-off rests on count, up to its day.
 - **Sign-offs.** Signing off succeeds exactly when the skill is ready, and stores the instructor, the
   day and the sessions that earned it, including its standard's passes. Those can't be removed while it
   stands. Nothing else makes a sign-off, and only withdrawing that skill's takes one away.
 
-It's also proved that each of those five changes is made only when its own command was typed, and that
-`check`, `next`, `status` and `history` write nothing. The compiler checks that files are only written
-by enrolling a trainee or saving a changed record.
+It's also proved that `record`, `remove`, `correct`, `sign-off` and `withdraw` never make one another's
+changes, and that `check`, `next`, `status` and `history` write nothing. The compiler checks that files
+are only written by enrolling a trainee or saving a changed record.
 
 Where the proofs stop:
+- They show that a skill was ready when it was signed off, by the record as it was then. The sign-off
+  stands even if a correction, a removal or a late entry shows that its estimate was under 85% that day,
+  or that its latest mark was poor.
+- They tell exercises apart by their ids, so one that's renamed in the catalog can count twice.
 - They take a skill's share of the blame as it was stored. It comes from the other skills' estimates
   when the session was entered, so a skill that's known to be weak spares the others in later failures.
 - They use the program's own arithmetic for one mark. They show that it moves an estimate the right
@@ -160,12 +162,15 @@ Only tested:
 - The choice of the recommendations and their purposes, which must wait for another day, the rest of
   their order, and that there is one whenever it would help. What a pass would add to a standard is
   compared with the plain model.
-- That trainees finish, and `check`'s warnings. Simulated trainees who pass an exercise every day get
-  just the skills that `check` doesn't warn of, in generated catalogs of four skills, with standards and
-  without. They also finish catalogs of up to 60 skills that are all to be confirmed at once, with a
-  standard and without. Other trainees have a hidden weakness found in the example. With a session every
-  30 days, they finish the example, and catalogs of up to 12 skills that are tested one at a time. One
-  who trains far less often may never reach 85%.
+- That daily trainees finish, and `check`'s warnings. Simulated trainees who pass an exercise every day
+  get just the skills that `check` doesn't warn of, in generated catalogs of four skills. They also finish
+  catalogs of up to 60 skills that are all to be confirmed at once. Both are tried with standards and
+  without. In the example catalog, a simulated trainee's hidden weakness is found.
+- That some slower trainees finish. With a session every 30 days, they finish the example, and catalogs
+  of up to 12 skills that are tested one at a time. **But a trainee who doesn't train daily may never
+  reach 85% by following the advice,** even with nothing but passes. That happens with a session a week
+  when seven skills take turns in light traffic. [REVIEWS.md](REVIEWS.md) has the cases.
+- That a future date, a repeated exercise without `--again`, and enrolling a trainee twice are refused.
 - Reading the command line and the catalog, passing them to the functions above, turning a record into
   JSON and back, today's date, and all that's printed.
 - That a change is saved whole or not at all through a crash, a power cut or a disk failure, that a
