@@ -60,3 +60,67 @@ example/catalog.json.
   just one went through.
 - Odd ids, names, dates, options and time zones, a catalog saved on Windows, and output to a full disk.
   All of test/large.sh, with 20,000 sessions, takes under 3 s.
+
+## 2027-01-09, at d1b22ef
+The review above followed trainees who pass, so this one followed trainees who don't. One more bug, and
+three more things for the owner to decide. All were seen in the built program, with example/catalog.json.
+The code hasn't changed, so the bug above is still open.
+
+### Bug: the advice repeats one mixed exercise for weeks, and doesn't isolate the weak skill
+Take a trainee who is weak only at phraseology, but passes B1 on 2027-01-04. Each day after that, run
+`next` and record a plain `fail` of the exercise that it names (with `--today`, and no skill's own mark).
+
+- **What it did.** It recommended B2, which tests phraseology and scanning, 42 days running. From the
+  second day, that was "to isolate scanning". After the tenth failure it still said "B2 has the least
+  else to go wrong: phraseology (3%)". Scanning, which has nothing wrong with it, is at 0% by then. B1
+  is open throughout and tests phraseology alone, but is only an `Or:` until February 16. With `prompted`
+  in place of `fail`, it's B2 for 85 days.
+- **The right answer.** B1 is next within a few sessions. Failing B2 again can't tell the two skills
+  apart, and one run of B1 would.
+- **Later in the course.** Pass the first nine recommendations, a day apart from January 4 (B1, B2, B4,
+  B3, S2, S1, C1, C2, C3), signing off whatever is ready. Then fail whatever tests vectoring. It
+  recommends A1 100 days running, all but the first "to isolate sequencing", even with vectoring at 0%.
+  B3 would test vectoring without sequencing.
+- **It doesn't take a trainee who always fails.** From those same nine passes, 200 simulated trainees
+  who were weak only at vectoring passed and failed at the rates in src/estimate.stet. For 137 of them,
+  100 more sessions went by without the course ending or "to isolate vectoring" ever being next.
+- **Why it's a bug.** SPEC.md's point is that a poor result rarely says which skill is weak, so the next
+  exercise is chosen to isolate the weakness. README.md says that in this catalog a hidden weakness is
+  found, and here one lucky pass undoes that. It also says that the lowest estimate goes first, and the
+  owner accepted that a known weakness takes more of the blame. But neither is a reason to want 42 or
+  100 failures of one exercise, aimed at the wrong skill. An instructor who can see the cause and marks
+  it (`--fail phraseology`) gets B1 the next day.
+
+### For the owner to decide
+NOTES.md allows each of these, but each puts a skill forward, and lets it be signed off, on doubtful grounds.
+
+6. **The same sessions give a different answer if they're typed in another order.** Take a pass of B4 on
+   January 4, a pass of B1 on the 5th, a failure of B2 on the 6th and a pass of B1 on the 7th. Entered
+   oldest first, phraseology is at 84% and isn't ready. Entered newest first with `--date`, as from a
+   pile of sheets, it's at 89% and is ready, and scanning is at 55% in place of 36%. Nothing warns of it.
+7. **A removed mistake still counts.** Enter those four oldest first, but after B4 also enter someone
+   else's `B2 fail --fail scanning` on the 4th. Remove it after the failure on the 6th. Phraseology ends
+   at 90% and is ready, where it would have been 84%. `remove` doesn't say that a later session's blame
+   was shared by the mistake.
+8. **One day's reruns of a drill wipe out a month of failures.** Pass B1 on January 4 and B2 on the 5th,
+   and fail B1 on each of the next 30 days. On February 5, pass B1 five times with `--again`. Phraseology
+   goes from 0% to 89%, and is ready. The ready list gives only January's two passes, though every pass
+   since the failures was on one exercise and one day.
+
+### What else was tried, and held
+- 600 random catalogs, each starting from a record of failures, prompts, long gaps, other traffic and
+  withdrawals, and with standards changed mid-course. A trainee who then passed the advice once or three
+  times a day got every skill that `check` doesn't warn of. Each promised "success N of M" came true
+  (the lines for a standard's passes weren't compared).
+- Each of the example's six skills as the hidden weakness, starting at each point of the course. Apart
+  from phraseology after 1 to 3 passes and vectoring after 8 to 10, which are the bug, the weak skill
+  was isolated within eight sessions, unless the course had no exercise of it left.
+- 600 entries that were sent a kill signal at a random moment, and a save past the file size limit. No
+  record was damaged, no accepted session was lost, and no stray file remained. A save keeps the
+  record's permissions under another umask.
+- A catalog with a repeated, null or misspelled `prerequisites` is refused. Renaming a skill keeps its
+  marks and sign-off under the old id, though `status` just shows the new one as not tested.
+- Options without their values, abbreviated or with too many, ids at the limit of a file's name,
+  and trainees called `help` and `check`.
+- `next` with one skill in all of 300 to 2,000 exercises, one short of 20 to 100 successes, on 2,000
+  sessions. Each took under 0.3 s.
