@@ -1,11 +1,7 @@
 # Notes
 
 ## Open questions
-- **May `correct` take away a pass that a sign-off rests on?** The ticket doesn't refuse that, but rules
-  1 and 10 outrank it. Moving one of two such passes to the other's day, or to after the sign-off, or
-  making a standard's pass too light, would leave a skill signed off without its passes. So just those
-  corrections are refused, with `remove`'s message, until the sign-off is withdrawn (rule 13). The
-  alternatives are to let them through, or to refuse every change to such a session.
+None.
 
 ## Rules that must always hold
 1. A skill is put forward only after the required number of unprompted successes, each on a

@@ -50,6 +50,9 @@ poor one, unless a skill's own mark already explains it. A poor result is refuse
 skill is marked `--pass`. `record` also takes `--date`, `--traffic`, `--by`, and `--again` for a second
 run of an exercise on one day.
 
+Enter late sessions oldest first. A session's blame is shared out when it's entered, from the sessions
+that are already there, so another order can give other estimates.
+
 **Corrections.** If you forgot `--date` or `--traffic`, mend the session by its number:
 
     $ trainee correct ann 1 --date 2027-01-04 --traffic heavy --today 2027-01-06
