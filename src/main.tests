@@ -2,6 +2,7 @@
 import server/scenarios {
   CommandResult, check_all_or_nothing, check_concurrent, read_file, run_command, write_file,
 }
+import ./samples { day }
 
 const example: [u8] = embed "../example/catalog.json"
 
@@ -170,6 +171,53 @@ test "next gives the exercise with its reasons, and the skills that are ready" w
 
       Ready for sign-off:
         phraseology (93%): passed B4 on 2027-01-04, B2 on 2027-01-05
+
+      """
+  })
+}
+
+// Enters a session of ann's on a day of 2027, where January 1 is day 1.
+fn record_on(number: Int, session: Str) { _ = output("record ann {session} --today {day(number)}") }
+
+test "after two shared failures of an exercise, another one isolates" with scenarios {
+  in_example_school(() => {
+    for at, session in ["B1 pass", "B2 fail", "B2 fail"] { record_on(4 + at, session) }
+    expect output("next ann --today 2027-01-07") == """
+      Next: B1, Radio drill (light traffic), to isolate phraseology
+        phraseology is at 32%: it may be what went wrong in B2 on 2027-01-06.
+        B1 tests it alone, so the result will be clear.
+        It has already counted toward the sign-off, so a pass adds no success.
+      Or: B2, Quiet overflights (light traffic), to isolate scanning
+      Or: B3, Headings to the localizer (light traffic), to introduce vectoring
+
+      Ready for sign-off: none
+
+      """
+  })
+}
+
+test "of two inconclusive exercises, the one that was run longer ago isolates" with scenarios {
+  in_example_school(() => {
+    for at, exercise in ["B1", "B2", "B4", "B3", "S2", "S1", "C1", "C2", "C3"] {
+      record_on(4 + at, "{exercise} pass")
+    }
+
+    for skill in ["phraseology", "vectoring", "scanning", "handoff", "separation"] {
+      _ = output("sign-off ann {skill} --by R --today 2027-01-12")
+    }
+
+    for at, session in ["B3 prompted", "B3 prompted", "B1 pass", "A1 fail", "A1 fail", "A1 fail"] {
+      record_on(13 + at, session)
+    }
+
+    expect output("next ann --today 2027-01-19") == """
+      Next: B3, Headings to the localizer (light traffic), to isolate vectoring
+        vectoring is signed off, but is at 52%: it may be what went wrong in A1 on 2027-01-18.
+        Of the open exercises that test it, B3 has the least else to go wrong: phraseology (86%).
+      Or: A1, Two streams, one runway (moderate traffic), to isolate sequencing
+      Due for a refresh: vectoring (52%)
+
+      Ready for sign-off: none
 
       """
   })
