@@ -5,7 +5,7 @@ import ./catalog { Catalog, Exercise }
 import ./estimate { Chance, Estimate }
 import ./names { Id }
 import ./progress { Standing, Tally }
-import ./record { Record, apart_from, estimate_by, is_latest, observed }
+import ./record { Record, Session, apart_from, estimate_by, is_latest, observed }
 
 // A skill that's signed off is refreshed once its estimate is under this.
 const rusty_percent = 60
@@ -54,6 +54,36 @@ spec fn ends_with_refresh(record: Record) -> Bool {
   }
 }
 
+// The session is of this exercise, and has a mark that's shared.
+spec fn is_unclear_run(session: Session, exercise: Id) -> Bool {
+  session.exercise == exercise and any _, finding in session.findings { finding.others is not none }
+}
+
+// Two of the exercise's sessions are like that, and all its others come before them.
+spec fn is_inconclusive(exercise: Id, sessions: [Session]) -> Bool {
+  any last in 0..sessions.size {
+    any previous in 0..sessions.size {
+      is_before(previous, last, sessions)
+        and is_unclear_run(sessions[last], exercise)
+        and is_unclear_run(sessions[previous], exercise)
+        and every at, other in sessions {
+          other.exercise != exercise
+            or at == last
+            or at == previous
+            or is_before(at, previous, sessions)
+        }
+    }
+  }
+}
+
+// By date, and then by order of entry.
+spec fn is_before(first: Int, second: Int, sessions: [Session]) -> Bool {
+  0 <= first < sessions.size
+    and 0 <= second < sessions.size
+    and (sessions[first].date < sessions[second].date
+      or (sessions[first].date == sessions[second].date and first < second))
+}
+
 // The best exercise for each skill that needs one, with the most urgent first.
 pub fn recommend(catalog: Catalog, record: Record, today: Date) -> List<Recommendation> {
   claim every each in result { catalog.exercises.has(each.exercise) }
@@ -61,6 +91,15 @@ pub fn recommend(catalog: Catalog, record: Record, today: Date) -> List<Recommen
   claim every each in result {
     every skill in each.exercise.prerequisites {
       record.sign_offs.get(skill) is some(sign_off) and sign_off.date <= today
+    }
+  }
+
+  // An inconclusive exercise gives way to any other that isolates.
+  claim every at, first in result {
+    every later in result[at..] {
+      if later.purpose is :isolate and is_inconclusive(first.exercise.id, record.sessions) {
+        is_inconclusive(later.exercise.id, record.sessions)
+      }
     }
   }
 

@@ -1,6 +1,7 @@
 import ./catalog { Skill, Standard, Traffic }
 import ./estimate { Mark }
 import ./marking { Sheet }
+import ./model { Model }
 import ./record { Entry }
 import ./samples { DayNumber, Drill, Run, day, record_of, small_school }
 
@@ -129,29 +130,80 @@ test "a weak skill is never passed over while an open exercise tests it" (runs: 
   expect (first.purpose, record.estimate_on(first.focus, day(6))) == (:isolate, weakest.estimate)
 }
 
+// Plain results have a case of their own, so that marks are often shared.
+type Step = marked(Run) | plain(Drill, DayNumber, Mark)
+
+fn after_steps(steps: [Step]) -> (Record, Model) {
+  var record = Record.new(), model = Model {}
+  for step in steps {
+    run = match step {
+      :marked(given) => given
+      :plain(drill, number, result) => Run { drill, day: number, result }
+    }
+
+    run.enter_in(edit record)
+    model.enter(run)
+  }
+
+  (record, model)
+}
+
+// The small school with just these drills, and no prerequisites.
+fn school_of(drills: [Drill]) -> Catalog {
+  exercises = drills.map(drill => Exercise { ..drill.exercise(), prerequisites: [] })
+  Catalog { ..small_school(), exercises }
+}
+
+fn Recommendation.drill(self) -> Drill {
+  Drill.from_name(@exercise.id) else panic("it's in the small school")
+}
+
+// Only a skill that has no drill of its own can be isolated with an inconclusive exercise.
+test "skills are isolated in the order that a plain model gives" (steps: List<Step>) {
+  (record, model) = after_steps(steps)
+  weak = ["a", "b", "c"].filter(skill => {
+    model.latest(skill) is some(latest)
+      and latest.mark is not :pass
+      and model.estimate(skill, 6) < 850_000
+  })
+
+  for own in [Drill.a, :b, :abc] {
+    advice = recommend(school_of([own, :ab, :ab_heavy, :ac]), record, day(6))
+    isolating = weak.map(skill => {
+      advice.first_where(each => each.focus == skill) else panic("a weak skill is advised on")
+    })
+
+    expect advice.first_items(weak.size) == isolating.sorted_by(each => {
+      (model.inconclusive_on(each.drill()) else 0, model.estimate(each.focus, 6), -each.others)
+    })
+  }
+}
+
 // A trainee runs the recommended exercise every `gap` days, and fails those that test the weak
 // skill. The instructor gives only the overall result, and signs off whatever is put forward.
 fn follow_advice(catalog: Catalog, sessions: Int, weak_skill: Str = "", gap: Int = 1) -> Record {
   var record = Record.new()
   for done in 0..sessions {
-    today = day(1 + done * gap)
-    next = recommend(catalog, record, today).first() else break
-    result: Mark = if next.exercise.skills.any(skill => skill == weak_skill) {
-      :fail
-    } else {
-      :pass
-    }
-
-    record.enter(next.exercise, Entry {
-      date: today,
-      traffic: next.exercise.traffic,
-      sheet: Sheet { result },
-    })
-
-    sign_off_all_ready(catalog, edit record, today)
+    if run_advice(catalog, edit record, day(1 + done * gap), weak_skill) is none { break }
   }
 
   record
+}
+
+// Returns the advice that was followed, if there was any.
+fn run_advice(
+  catalog: Catalog,
+  edit record: Record,
+  today: Date,
+  weak_skill: Str,
+  poor: Mark = :fail,
+) -> Recommendation? {
+  next = try recommend(catalog, record, today).first()
+  result: Mark = if next.exercise.skills.any(skill => skill == weak_skill) { poor } else { :pass }
+  entry = Entry { date: today, traffic: next.exercise.traffic, sheet: Sheet { result } }
+  record.enter(next.exercise, entry)
+  sign_off_all_ready(catalog, edit record, today)
+  next
 }
 
 const example: [u8] = embed "../example/catalog.json"
@@ -162,6 +214,19 @@ test "a hidden weakness is found from overall results alone" {
   record = follow_advice(school, 30, weak)
   expect recommend(school, record, day(30))[0].focus == weak
   expect school.skills.min_by(skill => record.estimate_on(skill.id, day(30)))?.id == weak
+}
+
+// It may not show at all, if the course has no exercise of that skill left.
+test "a weakness that starts at any point of the example is isolated within six poor sessions" {
+  school = catalog.parse(example.utf8_lossy())
+  (weak, passes, poor) = (school.skills[each(0..6)].id, each(0..12), each(Mark.fail, :prompted))
+  var record = follow_advice(school, passes), poor_sessions = 0
+  for number in passes + 1..=30 {
+    next = run_advice(school, edit record, day(number), weak, poor) else return
+    if next.purpose is :isolate and next.focus == weak { return }
+    if next.exercise.skills.has(weak) { poor_sessions += 1 }
+    expect poor_sessions <= 6 and number < 30
+  }
 }
 
 test "a trainee who passes a session every 30 days finishes the example" {

@@ -113,6 +113,17 @@ pub fn Model.latest(self, skill: Str) -> ModelMark? {
   @marks.filter(given => given.skill == skill).max_by(given => (given.day, given.session))
 }
 
+// The day of the drill's latest session, if that and the one before it each have a shared mark.
+pub fn Model.inconclusive_on(self, drill: Drill) -> Int? {
+  own = @marks.filter(given => given.drill == drill)
+  runs = Set.of(own.map(given => (given.day, given.session))).keys().sorted()
+  shared = runs.last_items(2).count(run => {
+    own.any(given => given.session == run.1 and given.others < million)
+  })
+
+  if shared == 2 { runs.last()?.0 } else { none }
+}
+
 // How many unprompted passes count, up to the number that's required.
 pub fn Model.successes(self, skill: Str, required: Int) -> Int {
   most_that_count(@marks.filter(given => given.skill == skill and given.mark is :pass), required)
