@@ -25,6 +25,7 @@ None.
     the order when too many skills would take turns.
 13. A correction never loses or alters a mark, moves the estimate of a skill that the session didn't
     test, or costs a standing sign-off a pass that it needs.
+14. Isolating with an inconclusive exercise never comes ahead of isolating with one that isn't.
 
 ## Other rules that a user would notice
 - No two of the successes that count share an exercise, and no two share a day. Passing A, B and C on
@@ -75,6 +76,8 @@ None.
 - In every catalog, the skills that lack only their estimate are confirmed first, and highest first,
   while there are too many to take turns. That's when one of them, left at 85% for a day for each of
   them, wouldn't be brought back to 85% by its exercise: 49 skills, in light traffic.
+- An exercise is inconclusive whichever of its skills had the shared marks, and however long ago.
+  Inconclusive exercises whose latest sessions share a date go by the lowest estimate.
 - A confirmation that couldn't count until another day is recommended last, and says so. One that
   could never count isn't recommended.
 - The seven days are only about readiness. After a poor mark, a skill is isolated as soon as today's

@@ -100,6 +100,12 @@ but the report couldn't be printed.
   confirmation that has to wait for another day. If the latest session was a refresh, introducing
   comes before refreshing. The lowest estimate goes first. Then it picks the open exercise whose other
   skills are likeliest to go well.
+- An exercise is inconclusive if its latest two sessions, by date and then order of entry, each have a
+  mark that `history` shows as shared. Among the skills to isolate, those whose exercise is inconclusive
+  go last, beginning with the exercise whose latest session has the earliest date. **This won't find
+  every weakness.** Two skills that are only tested together can't be told apart by overall results, and
+  an inconclusive exercise is still recommended while there's nothing else to isolate. If you saw which skill
+  went wrong, mark it with `--fail` or `--prompted`.
 - While a skill lacks passes for its standard, it's confirmed with an exercise that would add one, by
   the catalog's traffic. Another success will do only while more of those are missing than of the
   standard's passes.
@@ -116,6 +122,8 @@ Proved, for the functions that make these decisions and for any record that has 
     that mark's day. So it stays ready through the seventh day, if the record and the catalog don't change.
 - **Prerequisites.** Every exercise that's recommended is in the catalog, and all its prerequisites
   were signed off on or before that day.
+- **Isolating.** Isolating with an inconclusive exercise is never recommended ahead of isolating with
+  one that isn't.
 - **Refreshing.** No refresh is recommended ahead of a confirmation, unless that confirmation is marked
   for another day. Refreshes come before new skills, but after them if the latest session was a refresh.
   A session counts as one if it marked a skill that was signed off on an earlier day and was under 60%.
@@ -163,12 +171,14 @@ Only tested:
   with a plain model in src/model.tests that shares no code with them, as sessions are entered,
   corrected and removed.
 - The choice of the recommendations and their purposes, which must wait for another day, the rest of
-  their order, and that there is one whenever it would help. What a pass would add to a standard is
-  compared with the plain model.
+  their order, and that there is one whenever it would help. The order of isolating, and what a pass
+  would add to a standard, are compared with the plain model.
 - That daily trainees finish, and `check`'s warnings. Simulated trainees who pass an exercise every day
   get just the skills that `check` doesn't warn of, in generated catalogs of four skills. They also finish
   catalogs of up to 60 skills that are all to be confirmed at once. Both are tried with standards and
-  without. In the example catalog, a simulated trainee's hidden weakness is found.
+  without.
+- That a hidden weakness is found in the example catalog. A simulated trainee who does poorly in every
+  exercise of one skill, from any point of the course, is sent to isolate it within six poor sessions.
 - That some slower trainees finish. With a session every 30 days, they finish the example, and catalogs
   of up to 12 skills that are tested one at a time. **But a trainee who doesn't train daily may never
   reach 85% by following the advice,** even with nothing but passes. That happens with a session a week

@@ -28,6 +28,7 @@ pub data Recommendation {
   is_for_standard: Bool,  // the gain is one of the standard's passes
   others: Chance,         // that the exercise's other skills all go well
   last_run: Date?,
+  inconclusive_on: Date? = none,  // its last run, if it's to isolate but is inconclusive
 }
 
 // Lower comes first.
@@ -134,13 +135,56 @@ pub fn recommend(catalog: Catalog, record: Record, today: Date) -> List<Recommen
     }
   }
 
-  best = standings.filter_map(standing => best_for(standing, open, estimates, last_runs, today))
+  best = standings.filter_map(
+    standing => best_for(standing, open, estimates, last_runs, record.sessions, today)
+  )
   is_crowded = turns_are_too_slow(best)
   best.sorted_by(each => {
+    // Inconclusive exercises take turns, behind the others that isolate.
+    turn = each.inconclusive_on?.day_number() else Int.min_value()
     chance = estimates[each.focus]
     rank = if is_crowded and each.only_raises_estimate() { -chance } else { chance }
-    (urgency(each.purpose, each.gain, just_refreshed), rank, -each.others)
+    (urgency(each.purpose, each.gain, just_refreshed), turn, rank, -each.others)
   })
+}
+
+// The date of the exercise's latest session, if the exercise is inconclusive.
+fn inconclusive_on(exercise: Id, sessions: [Session]) -> Date? {
+  claim (result is not none) == is_inconclusive(exercise, sessions)
+
+  last = try latest_run(exercise, sessions)
+  previous = try latest_run(exercise, sessions, skipping: last)
+  if has_shared_mark(sessions[last]) and has_shared_mark(sessions[previous]) {
+    sessions[last].date
+  } else {
+    none
+  }
+}
+
+// The position of the exercise's latest session, by date and then by order of entry.
+fn latest_run(exercise: Id, sessions: [Session], skipping: Int? = none) -> Int? {
+  claim if result is some(found) {
+    0 <= found < sessions.size and sessions[found].exercise == exercise and found != skipping
+  }
+
+  claim every at, other in sessions {
+    other.exercise != exercise
+      or at == skipping
+      or (result is some(found) and (at == found or is_before(at, found, sessions)))
+  }
+
+  var latest: Int? = none
+  for at, session in sessions {
+    if session.exercise != exercise or at == skipping { continue }
+    if latest is some(so_far) and session.date < sessions[so_far].date { continue }
+    latest = at
+  }
+
+  latest
+}
+
+fn has_shared_mark(session: Session) -> Bool {
+  session.findings.any((_, finding) => finding.others is not none)
 }
 
 fn Recommendation.only_raises_estimate(self) -> Bool {
@@ -197,10 +241,16 @@ fn best_for(
   open: [Exercise],
   estimates: Map<Id, Estimate>,
   last_runs: Map<Id, Date>,
+  sessions: [Session],
   today: Date,
 ) -> Recommendation? {
   claim if result is some(best) {
     open.has(best.exercise) and best.exercise.skills.has(best.focus)
+  }
+
+  claim if result is some(best) {
+    (best.inconclusive_on is not none)
+      == (best.purpose is :isolate and is_inconclusive(best.exercise.id, sessions))
   }
 
   purpose = try purpose_for(standing)
@@ -215,7 +265,9 @@ fn best_for(
     Recommendation { exercise, focus, purpose, gain, is_for_standard, others, last_run }
   })
 
-  candidates.min_by(candidate => candidate.preference())
+  chosen = try candidates.min_by(candidate => candidate.preference())
+  if purpose is not :isolate { return chosen }
+  Recommendation { ..chosen, inconclusive_on: inconclusive_on(chosen.exercise.id, sessions) }
 }
 
 // Lower is better. A confirmation has to count toward the sign-off. Beyond that, the likelier the
