@@ -540,6 +540,64 @@ test "with 49 skills to take turns and no standard, the highest is confirmed fir
   })
 }
 
+// Each skill needs two successes, and has a light drill: k1 has D1, and so on.
+fn write_drill_school(size: Int, others: [Text]) {
+  skills = List.filled_by(size, at => `{"title": "Skill", "id": ` + "\"k{at + 1}\"}")
+  drills = List.filled_by(size, at => exercise_json("D{at + 1}", "light", "\"k{at + 1}\""))
+  write_file(
+    "catalog.json",
+    """
+      \{"successes": 2, "skills": [{skills.join(", ")}], "exercises": [{(drills + others).join(", ")}]}
+      """,
+  )
+}
+
+test "a weekly trainee is kept on the skill that's nearest to 85%, and it gets there"
+    with scenarios {
+  in_example_school(() => {
+    write_drill_school(7, [exercise_json("M", "light", `"k1", "k2", "k3", "k4", "k5", "k6", "k7"`)])
+    for week, exercise in ["D1", "M", "D2", "D3", "D4", "D5", "D6", "D7"] {
+      record_on(4 + 7 * week, "{exercise} pass")
+    }
+
+    expect output("next ann --today 2027-03-01") == """
+      Next: D7, Drill (light traffic), to confirm k7
+        k7 is at 69%, and needs 85%: it was last passed in D7 on 2027-02-22.
+        D7 tests it alone, so the result will be clear.
+      Or: D6, Drill (light traffic), to confirm k6
+      Or: D5, Drill (light traffic), to confirm k5
+
+      Ready for sign-off: none
+
+      """
+    expect output("record ann D7 pass --today 2027-03-01").contains("Ready for sign-off:\n  k7 (")
+  })
+}
+
+test "a skill that lacks a pass is confirmed before those that have all of theirs" with scenarios {
+  in_example_school(() => {
+    write_drill_school(3, [
+      exercise_json("M", "light", `"k1", "k2"`),
+      exercise_json("E3", "light", `"k3"`),
+    ])
+    for week, exercise in ["D1", "M", "D2", "D3", "D3"] {
+      record_on(4 + 7 * week, "{exercise} pass")
+    }
+
+    expect output("next ann --today 2027-02-08") == """
+      Next: E3, Drill (light traffic), to confirm k3
+        k3 is at 73%: it was last passed in D3 on 2027-02-01.
+        E3 tests it alone, so the result will be clear.
+        An unprompted pass would be success 2 of 2.
+      Or: D2, Drill (light traffic), to confirm k2
+      Or: D1, Drill (light traffic), to confirm k1
+
+      Ready for sign-off: none
+
+      """
+  })
+}
+
 fn exercise_json(id: Str, traffic: Str, skills: Str) -> Text {
   """
     \{"id": "{id}", "title": "Drill", "traffic": "{traffic}", "skills": [{skills}]}
