@@ -179,6 +179,35 @@ test "skills are isolated in the order that a plain model gives" (steps: List<St
   }
 }
 
+type Needed = Int where 1 <= it <= 2
+
+test "confirmations that needn't wait are in the order that a plain model gives" (
+  steps: List<Step>,
+  passes: [(Drill, DayNumber); 4],
+  needed: [(Needed, Traffic); 3],
+) {
+  (record, model) =
+    after_steps(steps + passes.map(((drill, number)) => Step.plain(drill, number, :pass)))
+  var school = school_of(Drill.all)
+  for at, (successes, traffic) in needed {
+    school.skills[at].successes = successes
+    school.skills[at].standard = Standard { traffic, successes: 1 }
+  }
+
+  for today in [6, 40] {
+    confirming = recommend(school, record, day(today))
+      .filter(each => each.purpose is :confirm and each.gain is not :another_day)
+    expect confirming == confirming.sorted_by(each => {
+      at = school.skills.find_where(skill => skill.id == each.focus)
+        else panic("it's in the school")
+      lacks_a_pass = model.successes(each.focus, needed[at].0) < needed[at].0
+        or model.lacks(each.focus, school.skills[at].standard) > 0
+      chance = model.estimate(each.focus, today)
+      (not lacks_a_pass, if lacks_a_pass { chance } else { -chance }, -each.others, at)
+    })
+  }
+}
+
 // A trainee runs the recommended exercise every `gap` days, and fails those that test the weak
 // skill. The instructor gives only the overall result, and signs off whatever is put forward.
 fn follow_advice(catalog: Catalog, sessions: Int, weak_skill: Str = "", gap: Int = 1) -> Record {
@@ -195,7 +224,7 @@ fn run_advice(
   catalog: Catalog,
   edit record: Record,
   today: Date,
-  weak_skill: Str,
+  weak_skill: Str = "",
   poor: Mark = :fail,
 ) -> Recommendation? {
   next = try recommend(catalog, record, today).first()
@@ -285,6 +314,69 @@ test "however many skills there are to keep fresh, a trainee who always passes f
 
   record = follow_advice(Catalog { successes: 2, skills, exercises }, 5 * length, gap: gap)
   expect record.sign_offs.size == length
+}
+
+// Skills are given by their positions, and any past the catalog's last are left out.
+data MixedOutline { tested: [Bool; 8], after: Position?, traffic: Traffic }
+type Position = Int where 0 <= it < 8
+type MixedOutlines = List<MixedOutline> where it.size <= 8
+
+// Each skill has a light drill, and one exercise tests them all. The outlines add to those.
+fn mixed_school(
+  needed: [(Needed, Traffic?)],
+  all_traffic: Traffic,
+  outlines: [MixedOutline],
+) -> Catalog {
+  skills = List.filled_by(needed.size, at => {
+    standard = needed[at].1.map(traffic => Standard { traffic, successes: 1 })
+    Skill { id: id_of("s{at}"), title: "Skill", successes: needed[at].0, standard }
+  })
+
+  ids = skills.map(skill => skill.id)
+  var exercises = ids.map(id => Exercise { id, title: "Drill", traffic: :light, skills: [id] })
+  exercises.push(Exercise { id: "All", title: "Drill", traffic: all_traffic, skills: ids })
+  for at, MixedOutline { tested, after, traffic } in outlines {
+    var exercise = Exercise { id: id_of("E{at}"), title: "Drill", traffic, skills: [] }
+    for position, id in ids {
+      if tested[position] { exercise.skills.push(id) }
+      if after == position { exercise.prerequisites.push(id) }
+    }
+
+    if not exercise.skills.is_empty() { exercises.push(exercise) }
+  }
+
+  Catalog { successes: 2, skills, exercises }
+}
+
+// The timetable repeats. It gives the days until each visit, and whether that has a second session.
+test "on any timetable with a pass every 30 days, a trainee gets all but the dead ends" (
+  needed: [(Needed, Traffic?); 8],
+  left_out: Position,
+  all_traffic: Traffic,
+  outlines: MixedOutlines,
+  timetable: [(Gap, Bool); 3],
+) {
+  set_time_limit(120s)
+  school = mixed_school(needed[left_out..], all_traffic, outlines)
+  dead_ends = school.dead_ends().map(each => each.skill)
+  var record = Record.new(), number = 0
+  for visit in 0..10 * school.skills.size {
+    if record.sign_offs.size + dead_ends.size == school.skills.size { break }
+    (gap, is_double) = timetable[visit % 3]
+    number += gap
+    _ = run_advice(school, edit record, day(number))
+    if is_double { _ = run_advice(school, edit record, day(number)) }
+  }
+
+  expect school.skills.filter(skill => not record.sign_offs.has(skill.id)) == dead_ends
+}
+
+// Days between sessions, and enough skills that they would fade too far if they took turns.
+test "a trainee finishes with too many skills to take turns, at any pace" {
+  set_time_limit(120s)
+  (gap, width) = each((30, 2), (14, 4), (7, 7), (3, 18))
+  school = mixed_school(List.filled(width, (2, none)), :light, [])
+  expect follow_advice(school, 10 * width, gap: gap).sign_offs.size == width
 }
 
 // Each skill has two light exercises of its own, and one moderate exercise tests them all.
