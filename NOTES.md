@@ -19,10 +19,9 @@ None.
    record and the catalog haven't changed.
 10. No skill is put forward or signed off without its standard's passes, on different exercises and
     days.
-11. A trainee who passes the recommended exercise daily, and is signed off when ready, finishes any
-    catalog that `check` doesn't warn of.
-12. A catalog without standards is judged and advised on as it was before there were any, except for
-    the order when too many skills would take turns.
+11. A trainee who passes the recommended exercise at least every 30 days, and is signed off when ready,
+    finishes any catalog that `check` doesn't warn of.
+12. Standards play no part in how a catalog without any is judged and advised on.
 13. A correction never loses or alters a mark, moves the estimate of a skill that the session didn't
     test, or costs a standing sign-off a pass that it needs.
 14. Isolating with an inconclusive exercise never comes ahead of isolating with one that isn't.
@@ -73,9 +72,8 @@ None.
   and any skill is marked `--prompted`. The unmarked skills then get no mark at all.
 - A skill's own mark stands even if it disagrees with the exercise's result, unless that has the
   session refused under rule 8. Sessions that are already saved aren't checked for it.
-- In every catalog, the skills that lack only their estimate are confirmed first, and highest first,
-  while there are too many to take turns. That's when one of them, left at 85% for a day for each of
-  them, wouldn't be brought back to 85% by its exercise: 49 skills, in light traffic.
+- Between skills that tie on their estimates, the one whose exercise has the least else to go wrong is
+  first, and then the one that's first in the catalog.
 - An exercise is inconclusive whichever of its skills had the shared marks, and however long ago.
   Inconclusive exercises whose latest sessions share a date go by the lowest estimate.
 - A confirmation that couldn't count until another day is recommended last, and says so. One that

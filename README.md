@@ -98,8 +98,8 @@ but the report couldn't be printed.
 - It recommends, in this order: isolating a skill that's under 85% after a poor mark, confirming
   progress, refreshing a skill that's signed off but under 60%, introducing a new skill, and a
   confirmation that has to wait for another day. If the latest session was a refresh, introducing
-  comes before refreshing. The lowest estimate goes first. Then it picks the open exercise whose other
-  skills are likeliest to go well.
+  comes before refreshing. The lowest estimate goes first, except as below. For each skill, it picks the
+  open exercise whose other skills are likeliest to go well.
 - An exercise is inconclusive if its latest two sessions, by date and then order of entry, each have a
   mark that `history` shows as shared. Among the skills to isolate, those whose exercise is inconclusive
   go last, beginning with the exercise whose latest session has the earliest date. **This won't find
@@ -109,8 +109,9 @@ but the report couldn't be printed.
 - While a skill lacks passes for its standard, it's confirmed with an exercise that would add one, by
   the catalog's traffic. Another success will do only while more of those are missing than of the
   standard's passes.
-- If so many skills lack only their estimate that they'd fade too far while taking turns (49, in light
-  traffic), the highest of them is confirmed first.
+- Among the confirmations that needn't wait, the skills that still lack a pass come first, whether it's
+  a required success or their standard's, with the lowest estimate first. Then come those that have all
+  their passes, with the highest first, so that each gets to 85% before it fades.
 
 ## What's proved, and what's tested
 Proved, for the functions that make these decisions and for any record that has been read:
@@ -171,18 +172,16 @@ Only tested:
   with a plain model in src/model.tests that shares no code with them, as sessions are entered,
   corrected and removed.
 - The choice of the recommendations and their purposes, which must wait for another day, the rest of
-  their order, and that there is one whenever it would help. The order of isolating, and what a pass
-  would add to a standard, are compared with the plain model.
-- That daily trainees finish, and `check`'s warnings. Simulated trainees who pass an exercise every day
-  get just the skills that `check` doesn't warn of, in generated catalogs of four skills. They also finish
-  catalogs of up to 60 skills that are all to be confirmed at once. Both are tried with standards and
-  without.
+  their order, and that there is one whenever it would help. The orders of isolating and of
+  confirming, and what a pass would add to a standard, are compared with the plain model.
+- That trainees finish, and `check`'s warnings. Simulated trainees who pass the recommended exercise at
+  least every 30 days, and are signed off when ready, get just the skills that `check` doesn't warn of, in
+  generated catalogs of up to eight skills. They also finish the example, and catalogs of up to 12 skills
+  that are tested one at a time. Daily ones finish catalogs of up to 60 skills that are all to be confirmed
+  at once, with standards and without. **A trainee with longer gaps may never reach 85%,** even with
+  nothing but passes. In light traffic, that starts at seven weeks between sessions.
 - That a hidden weakness is found in the example catalog. A simulated trainee who does poorly in every
   exercise of one skill, from any point of the course, is sent to isolate it within six poor sessions.
-- That some slower trainees finish. With a session every 30 days, they finish the example, and catalogs
-  of up to 12 skills that are tested one at a time. **But a trainee who doesn't train daily may never
-  reach 85% by following the advice,** even with nothing but passes. That happens with a session a week
-  when seven skills take turns in light traffic. [REVIEWS.md](REVIEWS.md) has the cases.
 - That a future date, a repeated exercise without `--again`, and enrolling a trainee twice are refused.
 - Reading the command line and the catalog, passing them to the functions above, turning a record into
   JSON and back, today's date, and all that's printed.

@@ -34,12 +34,13 @@ pub data Recommendation {
 // Lower comes first.
 table urgency(purpose: Purpose, gain: Gain, just_refreshed: Bool) -> Int {
   :isolate   | _            | _     => 0
-  :confirm   | :another_day | _     => 4
+  :confirm   | :another_day | _     => 5
+  :confirm   | :not_needed  | _     => 2
   :confirm   | _            | _     => 1
-  :refresh   | _            | false => 2
-  :introduce | _            | false => 3
-  :introduce | _            | true  => 2
-  :refresh   | _            | true  => 3
+  :refresh   | _            | false => 3
+  :introduce | _            | false => 4
+  :introduce | _            | true  => 3
+  :refresh   | _            | true  => 4
 }
 
 // The latest session marked a skill that was signed off on an earlier day, and that was under 60%
@@ -138,12 +139,15 @@ pub fn recommend(catalog: Catalog, record: Record, today: Date) -> List<Recommen
   best = standings.filter_map(
     standing => best_for(standing, open, estimates, last_runs, record.sessions, today)
   )
-  is_crowded = turns_are_too_slow(best)
+
   best.sorted_by(each => {
     // Inconclusive exercises take turns, behind the others that isolate.
     turn = each.inconclusive_on?.day_number() else Int.min_value()
+
+    // Skills that have all their passes are finished one at a time, from the highest. If they took
+    // turns, each could fade between its turns by as much as a pass adds.
     chance = estimates[each.focus]
-    rank = if is_crowded and each.only_raises_estimate() { -chance } else { chance }
+    rank = if each.purpose is :confirm and each.gain is :not_needed { -chance } else { chance }
     (urgency(each.purpose, each.gain, just_refreshed), turn, rank, -each.others)
   })
 }
@@ -185,24 +189,6 @@ fn latest_run(exercise: Id, sessions: [Session], skipping: Int? = none) -> Int? 
 
 fn has_shared_mark(session: Session) -> Bool {
   session.findings.any((_, finding) => finding.others is not none)
-}
-
-fn Recommendation.only_raises_estimate(self) -> Bool {
-  @purpose is :confirm and @gain is :not_needed
-}
-
-// Lowest first makes the skills that lack only their estimate take turns. With a session a day and
-// too many of them, a skill fades between its turns by more than a pass adds, and never gets to
-// 85%.
-fn turns_are_too_slow(recommendations: [Recommendation]) -> Bool {
-  waiting = recommendations.filter(each => each.only_raises_estimate())
-  secure = progress.secure_percent * estimate.certain / 100
-  faded = estimate.after_idle_days(secure, waiting.size)
-  waiting.any(each => {
-    not progress.is_secure(
-      estimate.after_mark(faded, :pass, each.exercise.traffic, estimate.certain)
-    )
-  })
 }
 
 fn latest_was_refresh(record: Record) -> Bool {

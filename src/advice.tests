@@ -412,8 +412,8 @@ test "a trainee finishes without a standard too, with many skills to confirm at 
   expect follow_advice(school, 600).sign_offs.size == width
 }
 
-test "the highest estimate goes first once 49 skills would take turns, whatever the standard" {
-  (width, first) = each((48, "s0"), (49, "s48"))
+test "the highest estimate goes first among skills that have their passes, whatever the standard" {
+  (width, first) = each((48, "s47"), (49, "s48"))
   standard = each(none, one_moderate, Standard { traffic: :light, successes: 1 })
   school = wide_school(width, standard)
   var record = Record.new()
