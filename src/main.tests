@@ -364,6 +364,34 @@ test "a skill that's put forward can be signed off for a week, though it fades" 
   })
 }
 
+test "the ready list tells of a month of failures since the passes that it gives" with scenarios {
+  in_example_school(() => {
+    record_on(4, "B1 pass")
+    record_on(5, "B2 pass")
+    for number in 6..=35 { record_on(number, "B1 fail") }
+    for _ in 0..4 { record_on(36, "B1 pass --again") }
+    ready = """
+      Ready for sign-off:
+        phraseology (89%): passed B1 on 2027-01-04, B2 on 2027-01-05
+          Poor marks since 2027-01-04: 30, the latest on 2027-02-04
+
+      """
+    expect output("record ann B1 pass --again --today 2027-02-05").ends_with(ready)
+    expect output("next ann --today 2027-02-05").ends_with(ready)
+    expect output("status ann --today 2027-02-05") == """
+      skill        estimate  successes  last tested  standing
+      phraseology       89%     2 of 2  2027-02-05   ready for sign-off
+      scanning          49%     1 of 3  2027-01-05   needs 2 more successes
+      vectoring         30%     0 of 3  never        not tested
+      handoff           30%     0 of 2  never        not tested
+      separation        30%     0 of 3  never        not tested
+      sequencing        30%     0 of 2  never        not tested
+
+      {ready}
+      """
+  })
+}
+
 // The school's standard is one pass in heavy traffic. Radio is let off it, and vector has its own.
 const standards_school: [u8] = embed "golden/standards.json"
 
