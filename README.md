@@ -83,6 +83,12 @@ standard of `light` acts as none. The ready list gives both sets of passes, and 
 `check` warns if too few exercises in that traffic will ever open. If you add or raise a standard
 mid-course, sign-offs stand, and `status` marks those that are `short of the standard`.
 
+**The ready list** also counts a skill's prompts and failures, shared or its own, that are dated on or
+after the earliest pass on its line. They're there for whoever signs, and don't keep it off the list:
+
+    phraseology (89%): passed B1 on 2027-01-04, B2 on 2027-01-05
+      Poor marks since 2027-01-04: 30, the latest on 2027-02-04
+
 It exits with 1 if it refuses a request, 2 for a bad command line or file, and 3 if the work was done
 but the report couldn't be printed.
 
@@ -184,7 +190,8 @@ Only tested:
   exercise of one skill, from any point of the course, is sent to isolate it within six poor sessions.
 - That a future date, a repeated exercise without `--again`, and enrolling a trainee twice are refused.
 - Reading the command line and the catalog, passing them to the functions above, turning a record into
-  JSON and back, today's date, and all that's printed.
+  JSON and back, today's date, and all that's printed. The ready list's poor marks are compared with the
+  plain model.
 - That a change is saved whole or not at all through a crash, a power cut or a disk failure, that a
   refused command saves nothing, and that commands which run at once lose nothing.
 

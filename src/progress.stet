@@ -35,6 +35,7 @@ pub data Standing {
   stage: Stage,
   estimate: Estimate,
   latest: Observation?,
+  poor_marks: List<Date>,  // of each prompt and failure, shared or its own
   overall: Tally,
   standard: Tally?,
 }
@@ -145,7 +146,9 @@ pub fn standing(catalog: Catalog, record: Record, skill: Skill, today: Date) -> 
     .map(needed => tally(record, skill.id, needed.traffic, needed.successes))
 
   estimate = record.estimate_on(skill.id, today)
-  latest = record.history(skill.id).last()
+  history = record.history(skill.id)
+  latest = history.last()
+  poor_marks = history.filter_map(seen => if seen.finding.mark is :pass { none } else { seen.date })
   stage: Stage = match latest {
     _ if record.sign_offs.get(skill.id) is some(sign_off) => :signed_off(sign_off)
     none => :not_tested
@@ -157,7 +160,7 @@ pub fn standing(catalog: Catalog, record: Record, skill: Skill, today: Date) -> 
     }
   }
 
-  Standing { skill, stage, estimate, latest, overall, standard }
+  Standing { skill, stage, estimate, latest, poor_marks, overall, standard }
 }
 
 // In the catalog's order.

@@ -137,9 +137,19 @@ pub fn ready_list(standings: [Standing]) -> Text {
     }
 
     text.add("  {standing.skill.id} ({percent(standing.estimate)}): passed {evidence}\n")
+    if poor_marks_since_passes(standing) is some(warning) { text.add("    {warning}\n") }
   }
 
   text
+}
+
+// Old passes still count after a run of failures, so whoever signs is told of those.
+fn poor_marks_since_passes(standing: Standing) -> Text? {
+  since =
+    standing.evidence().map(success => success.date).min() else panic("a ready skill has a pass")
+  dates = standing.poor_marks.filter(date => date >= since)
+  latest = try dates.max()
+  "Poor marks since {since}: {dates.size}, the latest on {latest}"
 }
 
 fn counted_passes(tally: Tally) -> Text {
