@@ -495,6 +495,29 @@ test "a refusal gives the missing successes, and those that the standard lacks" 
   })
 }
 
+// Scan's only heavy exercise waits for radio's sign-off.
+const locked_school: [u8] = embed "golden/locked.json"
+
+test "with nothing to run, it gives the traffic that a standard is waiting for" with scenarios {
+  in_example_school(() => {
+    write_file("catalog.json", locked_school)
+    record_on(4, "R1 fail")
+    record_on(5, "R1 prompted")
+    record_on(5, "R1 pass --again")
+    record_on(6, "R2 pass")
+    record_on(7, "R1 pass")
+    record_on(7, "S1 pass")
+    expect output("next ann --today 2027-01-08") == """
+      Next: nothing. No open exercise would add a success for scan (in heavy traffic), vector.
+
+      Ready for sign-off:
+        radio (94%): passed R1 on 2027-01-05, R2 on 2027-01-06
+          Poor marks since 2027-01-05: 1, the latest on 2027-01-05
+
+      """
+  })
+}
+
 const raised_school: [u8] = embed "golden/raised.json"
 
 test "status says what each standard lacks, even after an earlier sign-off" with scenarios {
