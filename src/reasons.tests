@@ -177,3 +177,36 @@ test "it says why there's nothing to run" {
   expect words(with_signed_off(done, [0, 1, 2], 3), 3)
     == "Next: nothing. Every skill is signed off.\n"
 }
+
+test "when it says that no open exercise would add a success, a plain model finds none" (
+  passes: [(Drill, Earlier, Traffic); 3],
+  offered: [Drill; 3],
+  standard: (Traffic, Needed),
+) {
+  var school = heavy_school(1), record = Record.new(), model = Model {}
+  school.standard = Standard { traffic: standard.0, successes: standard.1 }
+  school.exercises = offered.map(drill => drill.exercise())
+  for (drill, number, traffic) in passes {
+    run = Run { drill, day: number, result: :pass, traffic }
+    run.enter_in(edit record)
+    model.enter(run)
+  }
+
+  named = words(record, 5, school)
+      .strip_prefix("Next: nothing. No open exercise would add a success for ")
+    else return
+  for phrase in named.trim_suffix(".\n").split_text(", ") {
+    skill = phrase[..1]
+    lacking = model.lacks(skill, school.standard)
+    is_qualified = phrase != skill
+    for drill in offered.filter(drill => drill.exercise().prerequisites.is_empty()) {
+      var after = copy model
+      after.enter(Run { drill, day: 6, result: :pass })
+      expect after.lacks(skill, school.standard) == lacking
+      expect is_qualified or after.successes(skill, 3) == model.successes(skill, 3)
+    }
+
+    traffic = if standard.0 is :heavy { "heavy" } else { "moderate or heavy" }
+    expect phrase == if lacking > 0 { "{skill} (in {traffic} traffic)" } else { skill }
+  }
+}
