@@ -42,6 +42,8 @@ None.
 - While a skill that isn't signed off lacks passes for its standard, the advice counts a pass that adds
   one of those. It counts another success only while more of those are missing than of the standard's.
   A pass that would count either way is described by the standard's numbers.
+- When `next` has nothing to recommend, each skill that it names is followed by its standard's traffic
+  if it lacks passes for that standard, even if it hasn't been tested.
 - For a correction, a sign-off's passes are counted among the sessions that it rests on, up to its own
   day. Neither the successes nor the standard's passes may fall, if that leaves fewer than today's
   catalog asks for. So `correct` reads the catalog, and a skill that has left it takes the school's

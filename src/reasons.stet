@@ -93,11 +93,20 @@ fn nothing_to_run(standings: [Standing]) -> Text {
   }
 
   waiting = standings.filter_map(standing => {
-    if standing.stage is :ready | :signed_off(_) { none } else { standing.skill.id }
+    if standing.stage is :ready | :signed_off(_) { none } else { with_its_traffic(standing) }
   })
 
   if waiting.is_empty() { return "Next: nothing. Only sign-offs are left.\n" }
   "Next: nothing. No open exercise would add a success for {waiting.join(", ")}.\n"
+}
+
+// Lighter exercises may be open, and would add a success, though not one that the standard lacks.
+fn with_its_traffic(standing: Standing) -> Text {
+  if standing.standard is some(standard) and standard.missing() > 0 {
+    return "{standing.skill.id} ({report.in_traffic(standard.traffic)})"
+  }
+
+  standing.skill.id
 }
 
 fn standing_of(skill: Id, standings: [Standing]) -> Standing {
