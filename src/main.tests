@@ -828,6 +828,14 @@ test "a record with a session from the future can be corrected" with scenarios {
   })
 }
 
+test "a slip in the year is refused" with scenarios {
+  in_example_school(() => {
+    record_on(4, "B4 pass")
+    (command, date) = each(("record ann B1 pass", "0027-01-04"), ("correct ann 1", "1999-12-31"))
+    expect_error("{command} --date {date} --today 2027-01-05", 1, "{date} is before 2000")
+  })
+}
+
 test "a correction can't take away a pass that a sign-off needs" with scenarios {
   after_sessions(["B1 pass --today 2027-01-04", "B4 pass --today 2027-01-05"], () => {
     _ = output("sign-off ann radio --by Ruiz --today 2027-01-06")
