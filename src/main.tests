@@ -2,6 +2,7 @@
 import server/scenarios {
   CommandResult, check_all_or_nothing, check_concurrent, read_file, run_command, write_file,
 }
+import time { Date }
 import ./samples { day }
 
 const example: [u8] = embed "../example/catalog.json"
@@ -833,6 +834,38 @@ test "a slip in the year is refused" with scenarios {
     record_on(4, "B4 pass")
     (command, date) = each(("record ann B1 pass", "0027-01-04"), ("correct ann 1", "1999-12-31"))
     expect_error("{command} --date {date} --today 2027-01-05", 1, "{date} is before 2000")
+  })
+}
+
+test "a --date is saved just when it's from 2000-01-01 to today" (drawn: Date) with scenarios {
+  in_example_school(() => {
+    record_on(4, "B4 pass")
+    date = each("{drawn}", "1999-12-31", "2000-01-01", "2027-01-05", "2027-01-06")
+    command = "{each("record ann B1 pass", "correct ann 1")} --date {date} --today 2027-01-05"
+    if date < "2000" {
+      expect_error(command, 1, "{date} is before 2000")
+    } else if date > "2027-01-05" {
+      expect_error(command, 1, "{date} is in the future")
+    } else {
+      _ = output(command)
+      expect output("history ann").contains(" on {date}, ")
+    }
+  })
+}
+
+test "a record that has a date before 2000 still opens, and can be corrected" with scenarios {
+  in_example_school(() => {
+    record_on(4, "B4 pass")
+    saved = read_file("trainees/ann.json") else panic("ann is enrolled")
+    write_file("trainees/ann.json", saved.replace("2027-01-04", "0027-01-04"))
+    record_on(4, "B1 pass")
+    status = "status ann --today 2027-01-04"
+    expect output(status).contains("2 of 2")
+    expect output("correct ann 1 --traffic heavy")
+      == "Corrected session 1: B4 on 0027-01-04, heavy traffic\n"
+    expect output("correct ann 1 --date 2027-01-04")
+      == "Corrected session 1: B4 on 2027-01-04, heavy traffic\n"
+    expect not output(status).contains("2 of 2")
   })
 }
 
