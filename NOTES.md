@@ -1,7 +1,8 @@
 # Notes
 
 ## Open questions
-None.
+- **Should `--today` be held to 2000 too?** The limit was given for `--date`, and `--today` is trusted.
+  So `record ann B1 pass --today 0027-01-04` is still saved, if the record has nothing later in it.
 
 ## Rules that must always hold
 1. A skill is put forward only after the required number of unprompted successes, each on a
@@ -48,8 +49,8 @@ None.
   day. Neither the successes nor the standard's passes may fall, if that leaves fewer than today's
   catalog asks for. So `correct` reads the catalog, and a skill that has left it takes the school's
   numbers. Other passes can't stand in, and what a correction does to an estimate doesn't matter.
-- `correct` refuses a `--date` after today even if the session already has it, and gives no note about
-  prerequisites.
+- `correct` refuses a `--date` before 2000 or after today even if the session already has it, and gives
+  no note about prerequisites.
 - Only a skill that's put forward can be signed off, even for a trainee who transfers in.
 - An exercise that was run before its prerequisites were signed off counts, and is recorded with a note.
 - A known weakness takes more of the blame for a later mixed failure, so the other skills fall less.

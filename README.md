@@ -48,7 +48,7 @@ trainees/ there. To try it, copy [example/catalog.json](example/catalog.json) to
 came up with `--untested`. The exercise's other skills take its result. They share the blame for a
 poor one, unless a skill's own mark already explains it. A poor result is refused if every tested
 skill is marked `--pass`. `record` also takes `--date`, `--traffic`, `--by`, and `--again` for a second
-run of an exercise on one day.
+run of an exercise on one day. A `--date` has to be from 2000-01-01 to today.
 
 Enter late sessions oldest first. A session's blame is shared out when it's entered, from the sessions
 that are already there, so another order can give other estimates.
@@ -59,10 +59,11 @@ that are already there, so another order can give other estimates.
     Corrected session 1: B4 on 2027-01-04, heavy traffic
 
 It keeps its number, exercise, instructor, marks and shares of the blame, and its place within a day
-goes by when it was first entered. As in `record`, the date can't be after today, and a move to a day
-that already has that exercise needs `--again`. A correction is also refused if a sign-off would lose a
-pass that it needs, as when the pass would share a day with another, come after the sign-off, or be too
-light for the standard. Withdraw the sign-off first.
+goes by when it was first entered. As in `record`, the new date can't be before 2000 or after today, and
+a move to a day that already has that exercise needs `--again`. A record that has an earlier date still
+opens, and can be corrected. A correction is also refused if a sign-off would lose a pass that it needs,
+as when the pass would share a day with another, come after the sign-off, or be too light for the
+standard. Withdraw the sign-off first.
 
 **The catalog** gives the `successes` that a skill needs, which a skill may override. Each exercise
 has its `traffic` (`light`, `moderate` or `heavy`), the `skills` that it tests, and any
@@ -188,7 +189,8 @@ Only tested:
   nothing but passes. In light traffic, that starts at seven weeks between sessions.
 - That a hidden weakness is found in the example catalog. A simulated trainee who does poorly in every
   exercise of one skill, from any point of the course, is sent to isolate it within six poor sessions.
-- That a future date, a repeated exercise without `--again`, and enrolling a trainee twice are refused.
+- That a `--date` before 2000 or after today, a repeated exercise without `--again`, and enrolling a
+  trainee twice are refused.
 - Reading the command line and the catalog, passing them to the functions above, turning a record into
   JSON and back, today's date, and all that's printed. The ready list's poor marks are compared with the
   plain model.

@@ -12,6 +12,9 @@ import ./record { Correction, Entry, OutOfNumbers, Record }
 import ./report
 import ./school
 
+// An earlier `--date` is taken for a slip in the year.
+const first_year = 2000
+
 // The request can't be done, and nothing has changed.
 pub data Refused { message: Text }
 
@@ -69,8 +72,8 @@ pub fn record_session(
   catalog = school.read_catalog(folder)
   exercise = catalog.exercises.first_where(exercise => exercise.id == exercise_id)
     else fail Refused { message: "the catalog has no exercise called {exercise_id}" }
+  if options.date is some(given) { refuse_if_out_of_range(given, today) }
   date = options.date else today
-  refuse_if_future(date, today)
   SessionOptions { passed, prompted, failed, untested, .. } = options
   sheet = Sheet { result, passed, prompted, failed, untested }
   entry = Entry {
@@ -157,7 +160,7 @@ pub fn correct(
   options: CorrectionOptions,
 ) -> Text {
   catalog = school.read_catalog(folder)
-  if options.date is some(date) { refuse_if_future(date, today) }
+  if options.date is some(date) { refuse_if_out_of_range(date, today) }
   fix = Correction { date: options.date, traffic: options.traffic }
   school.change_record(folder, trainee, (edit record) => {
     if record.sessions.first_where(session => session.number == number) is some(was)
@@ -182,8 +185,9 @@ fn next_steps(catalog: Catalog, record: Record, today: Date) -> Text {
   "{exercise}{refreshes}\n{report.ready_list(standings)}"
 }
 
-fn refuse_if_future(date: Date, today: Date) {
+fn refuse_if_out_of_range(date: Date, today: Date) {
   if date > today { fail Refused { message: "{date} is in the future" } }
+  if date.year < first_year { fail Refused { message: "{date} is before {first_year}" } }
 }
 
 // A record from the future means that a clock or a date was wrong, so no estimate can be trusted.
