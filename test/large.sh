@@ -64,3 +64,8 @@ expect 'of 20 in heavy traffic.' record ann e2 pass
 with_standard moderate
 expect '; in moderate or heavy traffic, ' next ann
 expect 'Signed off s0' sign-off ann s0 --by Ruiz
+
+# A second shared failure makes e1 inconclusive, and passes then put its skills forward again.
+expect 'to isolate' record ann e1 fail --again
+expect 'Recorded session 20005' record ann e1 pass --again
+expect ': 2, the latest on 2027-01-08' record ann e1 pass --again
