@@ -60,10 +60,10 @@ that are already there, so another order can give other estimates.
 
 It keeps its number, exercise, instructor, marks and shares of the blame, and its place within a day
 goes by when it was first entered. As in `record`, the new date can't be before 2000 or after today, and
-a move to a day that already has that exercise needs `--again`. A record that has an earlier date still
-opens, and can be corrected. A correction is also refused if a sign-off would lose a pass that it needs,
-as when the pass would share a day with another, come after the sign-off, or be too light for the
-standard. Withdraw the sign-off first.
+a move to a day that already has that exercise needs `--again`. A correction is also refused if a sign-off
+would lose a pass that it needs, as when the pass would share a day with another, come after the
+sign-off, or be too light for the standard. Withdraw the sign-off first. A record that already has a
+date before 2000 still opens, and can be corrected.
 
 **The catalog** gives the `successes` that a skill needs, which a skill may override. Each exercise
 has its `traffic` (`light`, `moderate` or `heavy`), the `skills` that it tests, and any
@@ -111,8 +111,8 @@ but the report couldn't be printed.
   mark that `history` shows as shared. Among the skills to isolate, those whose exercise is inconclusive
   go last, beginning with the exercise whose latest session has the earliest date. **This won't find
   every weakness.** Two skills that are only tested together can't be told apart by overall results, and
-  an inconclusive exercise is still recommended while there's nothing else to isolate. If you saw which skill
-  went wrong, mark it with `--fail` or `--prompted`.
+  an inconclusive exercise is still recommended while there's nothing else to isolate. If you saw which
+  skill went wrong, mark it with `--fail` or `--prompted`.
 - While a skill lacks passes for its standard, it's confirmed with an exercise that would add one, by
   the catalog's traffic. Another success will do only while more of those are missing than of the
   standard's passes.
@@ -185,10 +185,11 @@ Only tested:
   least every 30 days, and are signed off when ready, get just the skills that `check` doesn't warn of, in
   generated catalogs of up to eight skills. They also finish the example, and catalogs of up to 12 skills
   that are tested one at a time. Daily ones finish catalogs of up to 60 skills that are all to be confirmed
-  at once, with standards and without. **A trainee with longer gaps may never reach 85%,** even with
-  nothing but passes. In light traffic, that starts at seven weeks between sessions.
+  at once, with standards and without. **With more than 30 days between sessions, a trainee may never
+  reach 85%,** even with nothing but passes. Light passes that are seven weeks apart never get there.
 - That a hidden weakness is found in the example catalog. A simulated trainee who does poorly in every
-  exercise of one skill, from any point of the course, is sent to isolate it within six poor sessions.
+  exercise of one skill, from any point of the course, is sent to isolate it within six poor sessions,
+  unless the course ends first.
 - That a `--date` before 2000 or after today, a repeated exercise without `--again`, and enrolling a
   trainee twice are refused.
 - Reading the command line and the catalog, passing them to the functions above, turning a record into

@@ -1,4 +1,6 @@
 # Reviews
+Both bugs below have been mended, and so has point 5. For point 8, the ready list now counts the poor
+marks. The owner has settled that points 1 to 4, 6 and 7 stay as they are.
 
 ## 2027-01-09, at ccda507
 One bug, and five things for the owner to decide. All were seen in the built program.
