@@ -31,7 +31,9 @@ trainees/ there. To try it, copy [example/catalog.json](example/catalog.json) to
     $ trainee sign-off ann phraseology --by "J. Ruiz" --today 2027-01-06
     Signed off phraseology. This opens S1, S2.
 
-`--today` is only there so that you get the same answers. Leave it out in daily use.
+`--today` is only there so that you get the same answers. Leave it out in daily use. It's trusted, and
+isn't held to 2000 as `--date` is, so a slip in its year can be saved. With an old date, a sign-off is
+judged on that day and backdated.
 
 | Command | What it does |
 |-|-|
@@ -198,5 +200,5 @@ Only tested:
 - That a change is saved whole or not at all through a crash, a power cut or a disk failure, that a
   refused command saves nothing, and that commands which run at once lose nothing.
 
-The model's numbers haven't been validated on real trainees. [NOTES.md](NOTES.md) has the open
-questions.
+The model's numbers haven't been validated on real trainees. [NOTES.md](NOTES.md) has the rules
+that must always hold, and the finer points.
