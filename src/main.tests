@@ -7,9 +7,21 @@ import ./samples { day }
 
 const example: [u8] = embed "../example/catalog.json"
 
-// The example school, with ann enrolled.
-fn in_example_school(scene: fn()) {
-  scenarios.run(main, autostart: false, files: [("catalog.json", example)], () => {
+// It has just radio, and no exercises.
+const bare_school: [u8] = embed "golden/bare.json"
+
+// Radio, scan and vector each have two exercises of their own.
+const radar_school: [u8] = embed "golden/radar.json"
+
+// It has the same three skills, in mixed exercises.
+const slips_school: [u8] = embed "golden/slips.json"
+
+// The school's standard is one pass in heavy traffic. Radio is let off it, and vector has its own.
+const standards_school: [u8] = embed "golden/standards.json"
+
+// Every scene starts here, in a school that has this catalog and has just enrolled ann.
+fn in_school(catalog_json: [u8], scene: fn()) {
+  scenarios.run(main, autostart: false, files: [("catalog.json", catalog_json)], () => {
     expect output("enroll ann") == "Enrolled ann.\n"
     scene()
   })
@@ -29,15 +41,12 @@ fn expect_error(arguments: Str, exit_code: u8, message: Str) {
 }
 
 test "check counts the catalog, and warns of a dead end" with scenarios {
-  in_example_school(() => {
+  in_school(example, () => {
     expect output("check") == "The catalog has 6 skills and 11 exercises.\n"
-    write_file(
-      "other/catalog.json",
-      `{"successes": 2, "skills": [{"id": "a", "title": "A"}], "exercises": []}`,
-    )
+    write_file("other/catalog.json", bare_school)
     expect output("check --school other") == """
       The catalog has 1 skill and 0 exercises.
-      Warning: a needs passes on 2 exercises, but not that many will ever open.
+      Warning: radio needs passes on 2 exercises, but not that many will ever open.
 
       """
   })
@@ -46,8 +55,7 @@ test "check counts the catalog, and warns of a dead end" with scenarios {
 const unmet_school: [u8] = embed "golden/unmet.json"
 
 test "check warns of a standard that can't be met, and of what waits for it" with scenarios {
-  in_example_school(() => {
-    write_file("catalog.json", unmet_school)
+  in_school(unmet_school, () => {
     expect output("check") == """
       The catalog has 4 skills and 5 exercises.
       Warning: radio needs passes on 1 exercise in heavy traffic, but not that many will ever open.
@@ -61,7 +69,7 @@ test "check warns of a standard that can't be met, and of what waits for it" wit
 }
 
 test "a catalog that's missing or wrong stops the command" with scenarios {
-  in_example_school(() => {
+  in_school(example, () => {
     expect_error("check --school nowhere", 2, "nowhere/catalog.json: no such file or folder")
     write_file("catalog.json", example.replace(`"B2"`, `"B1"`))
     expect_error("check", 2, "catalog.json: there are two exercises called B1")
@@ -69,7 +77,7 @@ test "a catalog that's missing or wrong stops the command" with scenarios {
 }
 
 test "every command tells the wrong folder from a trainee who isn't enrolled" with scenarios {
-  in_example_school(() => {
+  in_school(example, () => {
     command = each(
       "record bob B1 pass",
       "next bob",
@@ -87,7 +95,7 @@ test "every command tells the wrong folder from a trainee who isn't enrolled" wi
 }
 
 test "sessions are saved, and the history lists them by date" with scenarios {
-  in_example_school(() => {
+  in_school(example, () => {
     expect output("history ann") == "No sessions yet.\n"
     expect output("record ann B4 fail --pass phraseology --by 'J. Ruiz' --today 2027-01-05") == """
       Recorded session 1: B4 on 2027-01-05, moderate traffic, marked by J. Ruiz
@@ -126,7 +134,7 @@ test "sessions are saved, and the history lists them by date" with scenarios {
   })
 }
 
-// After this, phraseology is ready for sign-off.
+// In the example school, phraseology is then ready for sign-off.
 fn first_two_days() {
   _ = output("record ann B4 fail --pass phraseology --today 2027-01-04")
   _ = output("record ann B2 pass --today 2027-01-05")
@@ -134,7 +142,7 @@ fn first_two_days() {
 }
 
 test "status shows each skill, and the evidence for those that are ready" with scenarios {
-  in_example_school(() => {
+  in_school(example, () => {
     first_two_days()
     expect output("status ann --today 2027-01-05") == """
       skill        estimate  successes  last tested  standing
@@ -161,7 +169,7 @@ test "status shows each skill, and the evidence for those that are ready" with s
 }
 
 test "next gives the exercise with its reasons, and the skills that are ready" with scenarios {
-  in_example_school(() => {
+  in_school(example, () => {
     first_two_days()
     expect output("next ann --today 2027-01-06") == """
       Next: B3, Headings to the localizer (light traffic), to isolate vectoring
@@ -177,12 +185,12 @@ test "next gives the exercise with its reasons, and the skills that are ready" w
   })
 }
 
-// Enters a session of ann's on a day of 2027, where January 1 is day 1.
-fn record_on(number: Int, session: Str) { _ = output("record ann {session} --today {day(number)}") }
-
 test "after two shared failures of an exercise, another one isolates" with scenarios {
-  in_example_school(() => {
-    for at, session in ["B1 pass", "B2 fail", "B2 fail"] { record_on(4 + at, session) }
+  in_school(example, () => {
+    for at, session in ["B1 pass", "B2 fail", "B2 fail"] {
+      _ = output("record ann {session} --today {day(4 + at)}")
+    }
+
     expect output("next ann --today 2027-01-07") == """
       Next: B1, Radio drill (light traffic), to isolate phraseology
         phraseology is at 32%: it may be what went wrong in B2 on 2027-01-06.
@@ -198,9 +206,9 @@ test "after two shared failures of an exercise, another one isolates" with scena
 }
 
 test "of two inconclusive exercises, the one that was run longer ago isolates" with scenarios {
-  in_example_school(() => {
+  in_school(example, () => {
     for at, exercise in ["B1", "B2", "B4", "B3", "S2", "S1", "C1", "C2", "C3"] {
-      record_on(4 + at, "{exercise} pass")
+      _ = output("record ann {exercise} pass --today {day(4 + at)}")
     }
 
     for skill in ["phraseology", "vectoring", "scanning", "handoff", "separation"] {
@@ -208,7 +216,7 @@ test "of two inconclusive exercises, the one that was run longer ago isolates" w
     }
 
     for at, session in ["B3 prompted", "B3 prompted", "B1 pass", "A1 fail", "A1 fail", "A1 fail"] {
-      record_on(13 + at, session)
+      _ = output("record ann {session} --today {day(13 + at)}")
     }
 
     expect output("next ann --today 2027-01-19") == """
@@ -224,35 +232,20 @@ test "of two inconclusive exercises, the one that was run longer ago isolates" w
   })
 }
 
-const radar_school = """
-  \{"successes": 2,
-   "skills": [\{"id": "radio", "title": "Radio"}, \{"id": "scan", "title": "Scanning"}, \{"id": "vector", "title": "Vectoring"}],
-   "exercises": [
-    \{"id": "R1", "title": "Readbacks", "traffic": "light", "skills": ["radio"]},
-    \{"id": "R2", "title": "Busy frequency", "traffic": "moderate", "skills": ["radio"]},
-    \{"id": "S1", "title": "Overflights", "traffic": "light", "skills": ["scan"]},
-    \{"id": "S2", "title": "Departures", "traffic": "moderate", "skills": ["scan"]},
-    \{"id": "V1", "title": "Headings", "traffic": "light", "skills": ["vector"]},
-    \{"id": "V2", "title": "Weather", "traffic": "moderate", "skills": ["vector"]}]}
-  """
-
-// Radio and scan are signed off by February, and vector hasn't been tested.
-fn after_two_sign_offs(scene: fn()) {
-  scenarios.run(main, autostart: false, files: [("catalog.json", radar_school)], () => {
-    _ = output("enroll bo")
-    _ = output("record bo R1 pass --today 2026-01-05")
-    _ = output("record bo R2 pass --today 2026-01-06")
-    _ = output("sign-off bo radio --by Ruiz --today 2026-01-06")
-    _ = output("record bo S1 pass --today 2026-02-02")
-    _ = output("record bo S2 pass --today 2026-02-03")
-    _ = output("sign-off bo scan --by Ruiz --today 2026-02-03")
-    scene()
-  })
+// In the radar school, radio and scan are signed off by February, and vector hasn't been tested.
+fn two_sign_offs() {
+  _ = output("record ann R1 pass --today 2026-01-05")
+  _ = output("record ann R2 pass --today 2026-01-06")
+  _ = output("sign-off ann radio --by Ruiz --today 2026-01-06")
+  _ = output("record ann S1 pass --today 2026-02-02")
+  _ = output("record ann S2 pass --today 2026-02-03")
+  _ = output("sign-off ann scan --by Ruiz --today 2026-02-03")
 }
 
 test "refreshes take turns with progress, and all that are due are listed" with scenarios {
-  after_two_sign_offs(() => {
-    expect output("next bo --today 2026-07-01") == """
+  in_school(radar_school, () => {
+    two_sign_offs()
+    expect output("next ann --today 2026-07-01") == """
       Next: R1, Readbacks (light traffic), to refresh radio
         radio is signed off, but is at 44%: it was last passed in R2 on 2026-01-06.
         R1 tests it alone, so the result will be clear.
@@ -263,7 +256,7 @@ test "refreshes take turns with progress, and all that are due are listed" with 
       Ready for sign-off: none
 
       """
-    expect output("record bo R1 pass --today 2026-07-01") == """
+    expect output("record ann R1 pass --today 2026-07-01") == """
       Recorded session 5: R1 on 2026-07-01, light traffic
         radio  pass  44%  ->  68%
 
@@ -277,8 +270,8 @@ test "refreshes take turns with progress, and all that are due are listed" with 
       Ready for sign-off: none
 
       """
-    _ = output("record bo V1 pass --today 2026-07-08")
-    expect output("next bo --today 2026-08-07") == """
+    _ = output("record ann V1 pass --today 2026-07-08")
+    expect output("next ann --today 2026-08-07") == """
       Next: V2, Weather (moderate traffic), to confirm vector
         vector is at 50%: it was last passed in V1 on 2026-07-08.
         V2 tests it alone, so the result will be clear.
@@ -294,23 +287,21 @@ test "refreshes take turns with progress, and all that are due are listed" with 
 }
 
 test "a skill is listed for a refresh even if none is recommended" with scenarios {
-  after_two_sign_offs(() => {
-    expect output("record bo S1 fail --today 2026-02-04")
+  in_school(radar_school, () => {
+    two_sign_offs()
+    expect output("record ann S1 fail --today 2026-02-04")
       .ends_with("to introduce vector\nDue for a refresh: scan (32%)\n\nReady for sign-off: none\n")
-    expect not output("status bo --today 2026-02-04").contains("refresh")
-    write_file(
-      "catalog.json",
-      `{"successes": 2, "skills": [{"id": "radio", "title": "Radio"}], "exercises": []}`,
-    )
+    expect not output("status ann --today 2026-02-04").contains("refresh")
+    write_file("catalog.json", bare_school)
     nothing = "Next: nothing. Every skill is signed off.\n"
-    expect output("next bo --today 2026-03-26") == "{nothing}\nReady for sign-off: none\n"
-    expect output("next bo --today 2026-03-27")
+    expect output("next ann --today 2026-03-26") == "{nothing}\nReady for sign-off: none\n"
+    expect output("next ann --today 2026-03-27")
       == "{nothing}Due for a refresh: radio (59%)\n\nReady for sign-off: none\n"
   })
 }
 
 test "only a skill that's ready can be signed off, and that can be withdrawn" with scenarios {
-  in_example_school(() => {
+  in_school(example, () => {
     first_two_days()
     by = "--by Ruiz --today 2027-01-05"
     expect_error(
@@ -337,7 +328,7 @@ test "only a skill that's ready can be signed off, and that can be withdrawn" wi
 }
 
 test "a skill that's put forward can be signed off for a week, though it fades" with scenarios {
-  in_example_school(() => {
+  in_school(example, () => {
     _ = output("record ann B4 fail --pass phraseology --today 2027-01-05")
     _ = output("record ann B2 pass --today 2027-01-06")
     expect output("status ann --today 2027-01-07")
@@ -366,11 +357,11 @@ test "a skill that's put forward can be signed off for a week, though it fades" 
 }
 
 test "the ready list tells of a month of failures since the passes that it gives" with scenarios {
-  in_example_school(() => {
-    record_on(4, "B1 pass")
-    record_on(5, "B2 pass")
-    for number in 6..=35 { record_on(number, "B1 fail") }
-    for _ in 0..4 { record_on(36, "B1 pass --again") }
+  in_school(example, () => {
+    _ = output("record ann B1 pass --today 2027-01-04")
+    _ = output("record ann B2 pass --today 2027-01-05")
+    for number in 6..=35 { _ = output("record ann B1 fail --today {day(number)}") }
+    for _ in 0..4 { _ = output("record ann B1 pass --again --today 2027-02-05") }
     ready = """
       Ready for sign-off:
         phraseology (89%): passed B1 on 2027-01-04, B2 on 2027-01-05
@@ -393,23 +384,17 @@ test "the ready list tells of a month of failures since the passes that it gives
   })
 }
 
-// The school's standard is one pass in heavy traffic. Radio is let off it, and vector has its own.
-const standards_school: [u8] = embed "golden/standards.json"
-
-// Radio is ready. Scan has its successes, but none in heavy traffic, and vector lacks one.
-fn in_standards_school(scene: fn()) {
-  scenarios.run(main, autostart: false, files: [("catalog.json", standards_school)], () => {
-    _ = output("enroll ann")
-    for at, exercise in ["R1", "R1", "R2", "S2", "V2", "V1"] {
-      _ = output("record ann {exercise} pass --today 2027-01-0{at + 2}")
-    }
-
-    scene()
-  })
+// In the standards school, radio is then ready. Scan has its successes, but none in heavy traffic,
+// and vector lacks one.
+fn six_passes() {
+  for at, exercise in ["R1", "R1", "R2", "S2", "V2", "V1"] {
+    _ = output("record ann {exercise} pass --today {day(2 + at)}")
+  }
 }
 
 test "a sign-off needs its standard's passes, and then rests on them" with scenarios {
-  in_standards_school(() => {
+  in_school(standards_school, () => {
+    six_passes()
     sign_off = "sign-off ann scan --by R --today 2027-01-08"
     expect_error(sign_off, 1, "scan isn't up for sign-off: needs 1 more success in heavy traffic")
     expect output("record ann S1 pass --traffic heavy --today 2027-01-08") == """
@@ -437,7 +422,8 @@ test "a sign-off needs its standard's passes, and then rests on them" with scena
 }
 
 test "a skill that lacks only its standard is confirmed in that traffic" with scenarios {
-  in_standards_school(() => {
+  in_school(standards_school, () => {
+    six_passes()
     expect output("next ann --today 2027-01-08") == """
       Next: H1, Busy sector (heavy traffic), to confirm scan
         scan is at 84%: it was last passed in S2 on 2027-01-05.
@@ -452,7 +438,8 @@ test "a skill that lacks only its standard is confirmed in that traffic" with sc
 }
 
 test "a weakness is still isolated in light traffic, which can't meet the standard" with scenarios {
-  in_standards_school(() => {
+  in_school(standards_school, () => {
+    six_passes()
     expect output("record ann S1 fail --today 2027-01-08") == """
       Recorded session 7: S1 on 2027-01-08, light traffic
         scan  fail  84%  ->  30%
@@ -471,7 +458,8 @@ test "a weakness is still isolated in light traffic, which can't meet the standa
 }
 
 test "a moderate standard takes heavy passes too, and lists them by date" with scenarios {
-  in_standards_school(() => {
+  in_school(standards_school, () => {
+    six_passes()
     _ = output("record ann H1 pass --date 2027-01-01 --today 2027-01-08")
     expect output("status ann --today 2027-01-08").ends_with(
       "passed H1 on 2027-01-01, V2 on 2027-01-06, V1 on 2027-01-07; "
@@ -481,7 +469,8 @@ test "a moderate standard takes heavy passes too, and lists them by date" with s
 }
 
 test "a refusal gives the missing successes, and those that the standard lacks" with scenarios {
-  in_standards_school(() => {
+  in_school(standards_school, () => {
+    six_passes()
     (removed, needs) = each(
       (6, "2 more successes, 1 in moderate or heavy traffic"),
       (5, "2 more successes in moderate or heavy traffic"),
@@ -500,14 +489,13 @@ test "a refusal gives the missing successes, and those that the standard lacks" 
 const locked_school: [u8] = embed "golden/locked.json"
 
 test "with nothing to run, it gives the traffic that a standard is waiting for" with scenarios {
-  in_example_school(() => {
-    write_file("catalog.json", locked_school)
-    record_on(4, "R1 fail")
-    record_on(5, "R1 prompted")
-    record_on(5, "R1 pass --again")
-    record_on(6, "R2 pass")
-    record_on(7, "R1 pass")
-    record_on(7, "S1 pass")
+  in_school(locked_school, () => {
+    _ = output("record ann R1 fail --today 2027-01-04")
+    _ = output("record ann R1 prompted --today 2027-01-05")
+    _ = output("record ann R1 pass --again --today 2027-01-05")
+    _ = output("record ann R2 pass --today 2027-01-06")
+    _ = output("record ann R1 pass --today 2027-01-07")
+    _ = output("record ann S1 pass --today 2027-01-07")
     expect output("next ann --today 2027-01-08") == """
       Next: nothing. No open exercise would add a success for scan (in heavy traffic), vector.
 
@@ -522,8 +510,7 @@ test "with nothing to run, it gives the traffic that a standard is waiting for" 
 const raised_school: [u8] = embed "golden/raised.json"
 
 test "status says what each standard lacks, even after an earlier sign-off" with scenarios {
-  scenarios.run(main, autostart: false, files: [("catalog.json", radar_school)], () => {
-    _ = output("enroll ann")
+  in_school(radar_school, () => {
     _ = output("record ann R1 pass --traffic moderate --today 2027-01-01")
     _ = output("record ann R2 pass --today 2027-01-02")
     _ = output("sign-off ann radio --by R --today 2027-01-02")
@@ -565,7 +552,7 @@ test "status says what each standard lacks, even after an earlier sign-off" with
 }
 
 test "with 49 skills to take turns and no standard, the highest is confirmed first" with scenarios {
-  in_example_school(() => {
+  in_school(example, () => {
     ids = List.filled_by(49, at => `"k` + "{at + 1}" + `"`)
     skills = (ids + [`"z"`]).map(id => `{"title": "Skill", "id": ` + "{id}}")
     exercises = List.filled_by(49, at => exercise_json("L{at + 1}", "light", ids[at]))
@@ -606,10 +593,10 @@ fn write_drill_school(size: Int, others: [Text]) {
 
 test "a weekly trainee is kept on the skill that's nearest to 85%, and it gets there"
     with scenarios {
-  in_example_school(() => {
+  in_school(example, () => {
     write_drill_school(7, [exercise_json("M", "light", `"k1", "k2", "k3", "k4", "k5", "k6", "k7"`)])
     for week, exercise in ["D1", "M", "D2", "D3", "D4", "D5", "D6", "D7"] {
-      record_on(4 + 7 * week, "{exercise} pass")
+      _ = output("record ann {exercise} pass --today {day(4 + 7 * week)}")
     }
 
     expect output("next ann --today 2027-03-01") == """
@@ -627,13 +614,13 @@ test "a weekly trainee is kept on the skill that's nearest to 85%, and it gets t
 }
 
 test "a skill that lacks a pass is confirmed before those that have all of theirs" with scenarios {
-  in_example_school(() => {
+  in_school(example, () => {
     write_drill_school(3, [
       exercise_json("M", "light", `"k1", "k2"`),
       exercise_json("E3", "light", `"k3"`),
     ])
     for week, exercise in ["D1", "M", "D2", "D3", "D3"] {
-      record_on(4 + 7 * week, "{exercise} pass")
+      _ = output("record ann {exercise} pass --today {day(4 + 7 * week)}")
     }
 
     expect output("next ann --today 2027-02-08") == """
@@ -659,7 +646,7 @@ fn exercise_json(id: Str, traffic: Str, skills: Str) -> Text {
 // The simulated clock starts at 09:00 UTC on March 1. The wrong day could make two successes of
 // one.
 test "a session is dated by the school's own clock" with scenarios {
-  in_example_school(() => {
+  in_school(example, () => {
     (zone_rule, date) = each(("HST10", "2027-02-28"), ("JST-9", "2027-03-01"))
     expect output("TZ={zone_rule} record ann B1 pass")
       .starts_with("Recorded session 1: B1 on {date}")
@@ -667,7 +654,7 @@ test "a session is dated by the school's own clock" with scenarios {
 }
 
 test "an exercise that was run too early is recorded with a note" with scenarios {
-  in_example_school(() => {
+  in_school(example, () => {
     expect output("record ann C1 pass --today 2027-01-05")
       .contains("Note: C1 has prerequisites that aren't signed off: scanning, vectoring\n")
   })
@@ -675,7 +662,7 @@ test "an exercise that was run too early is recorded with a note" with scenarios
 
 test "a session that's entered late has the note, if it was run before the sign-off"
     with scenarios {
-  in_example_school(() => {
+  in_school(example, () => {
     first_two_days()
     _ = output("sign-off ann phraseology --by Ruiz --today 2027-01-08")
     expect output("record ann S1 pass --date 2027-01-07 --today 2027-01-09")
@@ -685,7 +672,7 @@ test "a session that's entered late has the note, if it was run before the sign-
 }
 
 test "a sign-off that's dated after today is refused until it's withdrawn" with scenarios {
-  in_example_school(() => {
+  in_school(example, () => {
     first_two_days()
     before = output("next ann --today 2027-01-06")
     _ = output("sign-off ann phraseology --by Ruiz --today 2027-01-07")
@@ -702,7 +689,7 @@ test "a sign-off that's dated after today is refused until it's withdrawn" with 
 }
 
 test "a session that was entered by mistake can be removed" with scenarios {
-  in_example_school(() => {
+  in_school(example, () => {
     first_two_days()
     _ = output("sign-off ann phraseology --by Ruiz --today 2027-01-05")
     before = output("status ann --today 2027-01-05")
@@ -724,54 +711,35 @@ test "a session that was entered by mistake can be removed" with scenarios {
   })
 }
 
-const slips_school = """
-  \{"successes": 2,
-   "skills": [\{"id": "radio", "title": "Radio"}, \{"id": "scan", "title": "Scanning"}, \{"id": "vector", "title": "Vectoring"}],
-   "exercises": [
-    \{"id": "B1", "title": "Radio drill", "traffic": "moderate", "skills": ["radio"]},
-    \{"id": "B2", "title": "Overflights", "traffic": "light", "skills": ["radio", "scan"]},
-    \{"id": "B3", "title": "Headings", "traffic": "light", "skills": ["scan", "vector"]},
-    \{"id": "B4", "title": "Departures", "traffic": "moderate", "skills": ["radio", "vector"]}]}
-  """
+test "a session that's given its right day counts on that day" with scenarios {
+  in_school(slips_school, () => {
+    _ = output("record ann B1 pass --today 2027-01-06")
+    _ = output("record ann B2 pass --by 'J. Ruiz' --today 2027-01-06")
+    expect output("correct ann 2 --date 2027-01-05 --today 2027-01-06")
+      == "Corrected session 2: B2 on 2027-01-05, light traffic, marked by J. Ruiz\n"
+    expect output("status ann --today 2027-01-06") == """
+      skill   estimate  successes  last tested  standing
+      radio        85%     2 of 2  2027-01-06   ready for sign-off
+      scan         55%     1 of 2  2027-01-05   needs 1 more success
+      vector       30%     0 of 2  never        not tested
 
-// Ann has these sessions, numbered from 1.
-fn after_sessions(sessions: [Str], scene: fn()) {
-  scenarios.run(main, autostart: false, files: [("catalog.json", slips_school)], () => {
-    _ = output("enroll ann")
-    for session in sessions { _ = output("record ann {session}") }
-    scene()
+      Ready for sign-off:
+        radio (85%): passed B2 on 2027-01-05, B1 on 2027-01-06
+
+      """
   })
 }
 
-test "a session that's given its right day counts on that day" with scenarios {
-  after_sessions(
-    ["B1 pass --today 2027-01-06", "B2 pass --by 'J. Ruiz' --today 2027-01-06"],
-    () => {
-      expect output("correct ann 2 --date 2027-01-05 --today 2027-01-06")
-        == "Corrected session 2: B2 on 2027-01-05, light traffic, marked by J. Ruiz\n"
-      expect output("status ann --today 2027-01-06") == """
-        skill   estimate  successes  last tested  standing
-        radio        85%     2 of 2  2027-01-06   ready for sign-off
-        scan         55%     1 of 2  2027-01-05   needs 1 more success
-        vector       30%     0 of 2  never        not tested
-
-        Ready for sign-off:
-          radio (85%): passed B2 on 2027-01-05, B1 on 2027-01-06
-
-        """
-    },
-  )
+// In the slips school, the failure is session 1, though it's dated last.
+fn failure_first() {
+  _ = output("record ann B3 fail --today 2027-01-07")
+  _ = output("record ann B2 pass --date 2027-01-04 --today 2027-01-07")
+  _ = output("record ann B3 pass --date 2027-01-05 --today 2027-01-07")
 }
 
-// The failure was entered first, though it's dated last.
-const failure_first: List<Text> = [
-  "B3 fail --today 2027-01-07",
-  "B2 pass --date 2027-01-04 --today 2027-01-07",
-  "B3 pass --date 2027-01-05 --today 2027-01-07",
-]
-
 test "a corrected session keeps its blame, and its place in the order of entry" with scenarios {
-  after_sessions(failure_first, () => {
+  in_school(slips_school, () => {
+    failure_first()
     correct = "correct ann 1 --date 2027-01-05 --traffic heavy --today 2027-01-08"
     corrected = "Corrected session 1: B3 on 2027-01-05, heavy traffic\n"
     expect output("{correct} --again") == corrected
@@ -795,7 +763,8 @@ test "a corrected session keeps its blame, and its place in the order of entry" 
 }
 
 test "a correction that's refused changes nothing" with scenarios {
-  after_sessions(failure_first, () => {
+  in_school(slips_school, () => {
+    failure_first()
     (arguments, message) = each(
       ("4 --traffic heavy", "there's no session 4"),
       ("1 --date 2027-01-09 --traffic moderate", "2027-01-09 is in the future"),
@@ -810,7 +779,8 @@ test "a correction that's refused changes nothing" with scenarios {
 }
 
 test "a correction needs a date or a traffic" with scenarios {
-  after_sessions(failure_first, () => {
+  in_school(slips_school, () => {
+    failure_first()
     result = run_command(each("correct ann 1", "correct ann 1 --again"))
     expect (result.exit_code, result.stdout) == (2, "")
     expect result.stderr.contains("give --date, --traffic or both")
@@ -818,7 +788,9 @@ test "a correction needs a date or a traffic" with scenarios {
 }
 
 test "a record with a session from the future can be corrected" with scenarios {
-  after_sessions(["B1 pass --today 2027-01-04", "B4 prompted --today 2027-01-25"], () => {
+  in_school(slips_school, () => {
+    _ = output("record ann B1 pass --today 2027-01-04")
+    _ = output("record ann B4 prompted --today 2027-01-25")
     today = "--today 2027-01-05"
     expect_error("correct ann 2 --date 2027-01-25 {today}", 1, "2027-01-25 is in the future")
     expect output("correct ann 2 --traffic moderate {today}")
@@ -830,16 +802,16 @@ test "a record with a session from the future can be corrected" with scenarios {
 }
 
 test "a slip in the year is refused" with scenarios {
-  in_example_school(() => {
-    record_on(4, "B4 pass")
+  in_school(example, () => {
+    _ = output("record ann B4 pass --today 2027-01-04")
     (command, date) = each(("record ann B1 pass", "0027-01-04"), ("correct ann 1", "1999-12-31"))
     expect_error("{command} --date {date} --today 2027-01-05", 1, "{date} is before 2000")
   })
 }
 
 test "a --date is saved just when it's from 2000-01-01 to today" (drawn: Date) with scenarios {
-  in_example_school(() => {
-    record_on(4, "B4 pass")
+  in_school(example, () => {
+    _ = output("record ann B4 pass --today 2027-01-04")
     date = each("{drawn}", "1999-12-31", "2000-01-01", "2027-01-05", "2027-01-06")
     command = "{each("record ann B1 pass", "correct ann 1")} --date {date} --today 2027-01-05"
     if date < "2000" {
@@ -854,11 +826,11 @@ test "a --date is saved just when it's from 2000-01-01 to today" (drawn: Date) w
 }
 
 test "a record that has a date before 2000 still opens, and can be corrected" with scenarios {
-  in_example_school(() => {
-    record_on(4, "B4 pass")
+  in_school(example, () => {
+    _ = output("record ann B4 pass --today 2027-01-04")
     saved = read_file("trainees/ann.json") else panic("ann is enrolled")
     write_file("trainees/ann.json", saved.replace("2027-01-04", "0027-01-04"))
-    record_on(4, "B1 pass")
+    _ = output("record ann B1 pass --today 2027-01-04")
     status = "status ann --today 2027-01-04"
     expect output(status).contains("2 of 2")
     expect output("correct ann 1 --traffic heavy")
@@ -870,7 +842,9 @@ test "a record that has a date before 2000 still opens, and can be corrected" wi
 }
 
 test "a correction can't take away a pass that a sign-off needs" with scenarios {
-  after_sessions(["B1 pass --today 2027-01-04", "B4 pass --today 2027-01-05"], () => {
+  in_school(slips_school, () => {
+    _ = output("record ann B1 pass --today 2027-01-04")
+    _ = output("record ann B4 pass --today 2027-01-05")
     _ = output("sign-off ann radio --by Ruiz --today 2027-01-06")
     correct = "correct ann 2 --date {each("2027-01-04", "2027-01-07")} --again --today 2027-01-08"
     expect_error(correct, 1, "the sign-off of radio rests on session 2; withdraw it first")
@@ -880,7 +854,9 @@ test "a correction can't take away a pass that a sign-off needs" with scenarios 
 }
 
 test "any other correction of a sign-off's session goes through, and it stands" with scenarios {
-  after_sessions(["B1 pass --today 2027-01-04", "B4 pass --today 2027-01-05"], () => {
+  in_school(slips_school, () => {
+    _ = output("record ann B1 pass --today 2027-01-04")
+    _ = output("record ann B4 pass --today 2027-01-05")
     _ = output("sign-off ann radio --by Ruiz --today 2027-01-06")
     (date, traffic) = each(
       ("2027-01-05", "moderate"),
@@ -896,7 +872,8 @@ test "any other correction of a sign-off's session goes through, and it stands" 
 }
 
 test "a pass that a sign-off needs for its standard can't be made too light" with scenarios {
-  in_standards_school(() => {
+  in_school(standards_school, () => {
+    six_passes()
     _ = output("record ann S1 pass --traffic heavy --today 2027-01-08")
     _ = output("sign-off ann scan --by R --today 2027-01-08")
     expect_error(
@@ -923,7 +900,7 @@ table BadRecord | arguments: Str                                | message: Str {
 }
 
 test "marks that are refused change nothing" (bad: BadRecord) with scenarios {
-  in_example_school(() => {
+  in_school(example, () => {
     _ = output("record ann B3 pass --today 2027-01-05")
     expect_error("record {bad.arguments} --today 2027-01-05", 1, bad.message)
     expect output("record ann B3 pass --again --today 2027-01-05").starts_with("Recorded session 2")
@@ -931,7 +908,7 @@ test "marks that are refused change nothing" (bad: BadRecord) with scenarios {
 }
 
 test "a poor result is refused if every tested skill is marked as passed" with scenarios {
-  in_example_school(() => {
+  in_school(example, () => {
     all_passed = "every tested skill is marked as passed, so the result can't be"
     expect_error(
       "record ann B1 prompted --pass phraseology --today 2027-01-05",
@@ -952,7 +929,7 @@ test "a poor result is refused if every tested skill is marked as passed" with s
 }
 
 test "a record is never overwritten, even if it's damaged" with scenarios {
-  in_example_school(() => {
+  in_school(example, () => {
     _ = output("record ann B1 pass --today 2027-01-05")
     expect_error("enroll ann", 1, "ann is already enrolled")
     expect_error(
@@ -970,7 +947,7 @@ test "a record is never overwritten, even if it's damaged" with scenarios {
 const first_saved: [u8] = embed "golden/ann.json"
 
 test "a record from the first version is read, and saved, as it was" with scenarios {
-  in_example_school(() => {
+  in_school(example, () => {
     write_file("trainees/ann.json", first_saved)
     expect output("status ann --today 2027-01-05")
       .contains("phraseology       85%     2 of 2  2027-01-05   signed off by Ruiz on 2027-01-05")
@@ -981,7 +958,7 @@ test "a record from the first version is read, and saved, as it was" with scenar
 }
 
 test "a new session gets a new number, even if the file's count was set back" with scenarios {
-  in_example_school(() => {
+  in_school(example, () => {
     write_file("trainees/ann.json", first_saved.replace(`"last_number": 3`, `"last_number": 2`))
     expect output("record ann B3 fail --today 2027-01-05").starts_with("Recorded session 4")
     expect output("remove ann 4") == "Removed session 4: B3 on 2027-01-05, light traffic\n"
@@ -989,7 +966,7 @@ test "a new session gets a new number, even if the file's count was set back" wi
 }
 
 test "a record with two sessions of one number is refused, and neither is removed" with scenarios {
-  in_example_school(() => {
+  in_school(example, () => {
     first_two_days()
     saved = read_file("trainees/ann.json") else panic("ann is enrolled")
     write_file("trainees/ann.json", saved.replace(`"number": 3`, `"number": 1`))
@@ -1000,7 +977,7 @@ test "a record with two sessions of one number is refused, and neither is remove
 const no_numbers_left = "the record has run out of session numbers"
 
 test "a session is refused if the file's count can't go any higher" with scenarios {
-  in_example_school(() => {
+  in_school(example, () => {
     highest = `"last_number": 9223372036854775807`
     write_file("trainees/ann.json", first_saved.replace(`"last_number": 3`, highest))
     expect_error("record ann B3 fail --today 2027-01-05", 1, no_numbers_left)
@@ -1012,7 +989,7 @@ test "whatever numbers the file has, a session gets the next or is refused" (
   second: Int,
   last: Int,
 ) with scenarios {
-  in_example_school(() => {
+  in_school(example, () => {
     sessions = [first, second].map(number => {
       `{"date": "2027-01-04", "exercise": "B1", "traffic": "light", "findings": {}, "number": `
         + "{number}}"
@@ -1032,7 +1009,7 @@ test "whatever numbers the file has, a session gets the next or is refused" (
 }
 
 test "estimates follow the sessions, even if the file was edited by hand" with scenarios {
-  in_example_school(() => {
+  in_school(example, () => {
     _ = output("record ann B1 pass --today 2027-01-05")
     saved = read_file("trainees/ann.json") else ""
     expect saved.contains(`"millionths": 553981`)
@@ -1042,7 +1019,7 @@ test "estimates follow the sessions, even if the file was edited by hand" with s
 }
 
 test "an estimate that's only in the file counts for nothing" with scenarios {
-  in_example_school(() => {
+  in_school(example, () => {
     write_file("trainees/ann.json", first_saved)
     before = output("status ann --today 2027-01-05")
     forged = `"estimates": {"handoff": {"millionths": 950000, "date": "2027-01-05"},`
@@ -1053,7 +1030,7 @@ test "an estimate that's only in the file counts for nothing" with scenarios {
 }
 
 test "editing the catalog doesn't give a skill credit for an earlier session" with scenarios {
-  in_example_school(() => {
+  in_school(example, () => {
     _ = output("record ann B1 pass --today 2027-01-05")
     before = output("status ann --today 2027-01-05")
     write_file(
@@ -1077,7 +1054,7 @@ const reads: List<Text> = ["history ann", "status ann --today 2027-01-05", "hist
 
 test "two commands at once act as if one ran after the other" (first: Change, second: Change)
     with scenarios {
-  in_example_school(() => {
+  in_school(example, () => {
     first_two_days()
     check_concurrent(first.arguments, second.arguments, reads: reads)
   })
@@ -1085,7 +1062,7 @@ test "two commands at once act as if one ran after the other" (first: Change, se
 
 test "after a crash or a disk failure, a change is whole or absent" (change: Change)
     with scenarios {
-  in_example_school(() => {
+  in_school(example, () => {
     first_two_days()
     check_all_or_nothing(change.arguments, reads: reads)
   })
@@ -1093,14 +1070,14 @@ test "after a crash or a disk failure, a change is whole or absent" (change: Cha
 
 // The sign-off in the saved record rests on session 1, so `remove` depends on which goes first.
 test "a withdrawal takes its turn with any other command" (other: Change) with scenarios {
-  in_example_school(() => {
+  in_school(example, () => {
     write_file("trainees/ann.json", first_saved)
     check_concurrent("withdraw ann phraseology", other.arguments, reads: reads)
   })
 }
 
 test "after a crash or a disk failure, a withdrawal is whole or absent" with scenarios {
-  in_example_school(() => {
+  in_school(example, () => {
     write_file("trainees/ann.json", first_saved)
     check_all_or_nothing("withdraw ann phraseology", reads: reads)
   })

@@ -1,0 +1,7 @@
+{
+  "successes": 2,
+  "skills": [
+    {"id": "radio", "title": "Radio"}
+  ],
+  "exercises": []
+}
