@@ -1,8 +1,10 @@
 // These tests run the real main on a simulated machine.
+import json
 import server/scenarios {
   CommandResult, check_all_or_nothing, check_concurrent, read_file, run_command, write_file,
 }
 import time { Date }
+import ./drills { add_exercise, add_skill, drill_school, too_many_to_take_turns }
 import ./samples { day }
 
 const example: [u8] = embed "../example/catalog.json"
@@ -551,27 +553,22 @@ test "status says what each standard lacks, even after an earlier sign-off" with
   })
 }
 
-test "with 49 skills to take turns and no standard, the highest is confirmed first" with scenarios {
-  in_school(example, () => {
-    ids = List.filled_by(49, at => `"k` + "{at + 1}" + `"`)
-    skills = (ids + [`"z"`]).map(id => `{"title": "Skill", "id": ` + "{id}}")
-    exercises = List.filled_by(49, at => exercise_json("L{at + 1}", "light", ids[at]))
-      + [exercise_json("All", "light", ids.join(", ")), exercise_json("Z", "heavy", `"z"`)]
-    write_file(
-      "catalog.json",
-      """
-        \{"successes": 1, "skills": [{skills.join(", ")}], "exercises": [{exercises.join(", ")}]}
-        """,
-    )
+test "with too many skills to take turns, the highest is confirmed first" with scenarios {
+  var crowded = drill_school(too_many_to_take_turns, all: :light)
+  crowded.successes = 1
 
+  // This one stays untested, and doesn't come before the confirmations.
+  add_skill(edit crowded)
+  add_exercise(edit crowded, "Z", :heavy, [crowded.skills.size])
+  in_school(json.encode(crowded), () => {
     _ = output("record ann All pass --today 2027-01-04")
-    _ = output("record ann L30 pass --today 2027-01-05")
+    _ = output("record ann D30 pass --today 2027-01-05")
     expect output("next ann --today 2027-01-06") == """
-      Next: L30, Drill (light traffic), to confirm k30
-        k30 is at 76%, and needs 85%: it was last passed in L30 on 2027-01-05.
-        L30 tests it alone, so the result will be clear.
-      Or: L1, Drill (light traffic), to confirm k1
-      Or: L2, Drill (light traffic), to confirm k2
+      Next: D30, Drill (light traffic), to confirm k30
+        k30 is at 76%, and needs 85%: it was last passed in D30 on 2027-01-05.
+        D30 tests it alone, so the result will be clear.
+      Or: D1, Drill (light traffic), to confirm k1
+      Or: D2, Drill (light traffic), to confirm k2
 
       Ready for sign-off: none
 
@@ -579,23 +576,10 @@ test "with 49 skills to take turns and no standard, the highest is confirmed fir
   })
 }
 
-// Each skill needs two successes, and has a light drill: k1 has D1, and so on.
-fn write_drill_school(size: Int, others: [Text]) {
-  skills = List.filled_by(size, at => `{"title": "Skill", "id": ` + "\"k{at + 1}\"}")
-  drills = List.filled_by(size, at => exercise_json("D{at + 1}", "light", "\"k{at + 1}\""))
-  write_file(
-    "catalog.json",
-    """
-      \{"successes": 2, "skills": [{skills.join(", ")}], "exercises": [{(drills + others).join(", ")}]}
-      """,
-  )
-}
-
 test "a weekly trainee is kept on the skill that's nearest to 85%, and it gets there"
     with scenarios {
-  in_school(example, () => {
-    write_drill_school(7, [exercise_json("M", "light", `"k1", "k2", "k3", "k4", "k5", "k6", "k7"`)])
-    for week, exercise in ["D1", "M", "D2", "D3", "D4", "D5", "D6", "D7"] {
+  in_school(json.encode(drill_school(7, all: :light)), () => {
+    for week, exercise in ["D1", "All", "D2", "D3", "D4", "D5", "D6", "D7"] {
       _ = output("record ann {exercise} pass --today {day(4 + 7 * week)}")
     }
 
@@ -614,11 +598,10 @@ test "a weekly trainee is kept on the skill that's nearest to 85%, and it gets t
 }
 
 test "a skill that lacks a pass is confirmed before those that have all of theirs" with scenarios {
-  in_school(example, () => {
-    write_drill_school(3, [
-      exercise_json("M", "light", `"k1", "k2"`),
-      exercise_json("E3", "light", `"k3"`),
-    ])
+  var three = drill_school(3)
+  add_exercise(edit three, "M", :light, [1, 2])
+  add_exercise(edit three, "E3", :light, [3])
+  in_school(json.encode(three), () => {
     for week, exercise in ["D1", "M", "D2", "D3", "D3"] {
       _ = output("record ann {exercise} pass --today {day(4 + 7 * week)}")
     }
@@ -635,12 +618,6 @@ test "a skill that lacks a pass is confirmed before those that have all of their
 
       """
   })
-}
-
-fn exercise_json(id: Str, traffic: Str, skills: Str) -> Text {
-  """
-    \{"id": "{id}", "title": "Drill", "traffic": "{traffic}", "skills": [{skills}]}
-    """
 }
 
 // The simulated clock starts at 09:00 UTC on March 1. The wrong day could make two successes of
