@@ -1,9 +1,14 @@
 // The `correct` command.
 import server/scenarios { read_file, run_command, write_file }
-import ../main { example, expect_error, in_school, output, six_passes, standards_school }
+import ../main {
+  example, expect_error, in_school, output, radar_school, six_passes, standards_school,
+}
 
 // Radio, scan and vector share its exercises, and only radio has one of its own.
 const slips_school: [u8] = embed "../golden/slips.json"
+
+// Radio has left it, and the school's standard is one pass in moderate or heavy traffic.
+const dropped_school: [u8] = embed "../golden/dropped.json"
 
 // In the slips school, the failure is session 1, though it's dated last.
 fn failure_first() {
@@ -156,5 +161,21 @@ test "a pass that a sign-off needs for its standard can't be made too light" wit
     _ = output("correct ann 7 --date 2027-01-05")
     _ = output("correct ann 3 --traffic light")
     expect output("status ann --today 2027-01-08").contains("signed off by R on 2027-01-08\n")
+  })
+}
+
+test "a skill that has left the catalog keeps its pass for the school's standard" with scenarios {
+  in_school(radar_school, () => {
+    _ = output("record ann R1 pass --today 2027-01-04")
+    _ = output("record ann R2 pass --today 2027-01-05")
+    _ = output("sign-off ann radio --by Ruiz --today 2027-01-05")
+    write_file("catalog.json", dropped_school)
+    expect_error(
+      "correct ann 2 --traffic light --today 2027-01-06",
+      1,
+      "the sign-off of radio rests on session 2; withdraw it first",
+    )
+    expect output("withdraw ann radio") == "Withdrew the sign-off of radio by Ruiz on 2027-01-05.\n"
+    expect output("remove ann 2") == "Removed session 2: R2 on 2027-01-05, moderate traffic\n"
   })
 }

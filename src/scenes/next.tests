@@ -11,6 +11,12 @@ import ../samples { day }
 // Scan's only heavy exercise waits for radio's sign-off.
 const locked_school: [u8] = embed "../golden/locked.json"
 
+// Each of its three exercises tests two skills, which no other tests.
+const pairs_school: [u8] = embed "../golden/pairs.json"
+
+// Radio needs two passes in moderate or heavy traffic, and three exercises would give one.
+const rush_school: [u8] = embed "../golden/rush.json"
+
 // In the radar school, radio and scan are signed off by February, and vector hasn't been tested.
 fn two_sign_offs() {
   _ = output("record ann R1 pass --today 2026-01-05")
@@ -78,6 +84,35 @@ test "of two inconclusive exercises, the one that was run longer ago isolates" w
         Of the open exercises that test it, B3 has the least else to go wrong: phraseology (86%).
       Or: A1, Two streams, one runway (moderate traffic), to isolate sequencing
       Due for a refresh: vectoring (52%)
+
+      Ready for sign-off: none
+
+      """
+  })
+}
+
+// R's last sessions to be entered are its earliest. P and Q tie on the date of their latest.
+test "inconclusive exercises go by their latest dates, and then by the estimate" with scenarios {
+  in_school(pairs_school, () => {
+    for session in [
+      "P fail --date 2027-01-05",
+      "Q fail --date 2027-01-05",
+      "P fail --date 2027-01-07",
+      "Q fail --date 2027-01-07",
+      "R prompted --date 2027-01-06",
+      "R fail --date 2027-01-04",
+      "R pass --untested speed --date 2027-01-02",
+    ] {
+      _ = output("record ann {session} --today 2027-01-08")
+    }
+
+    expect output("next ann --today 2027-01-08") == """
+      Next: R, Arrivals (heavy traffic), to isolate speed
+        speed is at 23%: it may be why a prompt was needed in R on 2027-01-06.
+        Of the open exercises that test it, R has the least else to go wrong: strips (70%).
+        An unprompted pass would be success 1 of 2.
+      Or: Q, Weather (light traffic), to isolate vector
+      Or: P, Overflights (moderate traffic), to isolate radio
 
       Ready for sign-off: none
 
@@ -221,6 +256,21 @@ test "a skill that lacks only its standard is confirmed in that traffic" with sc
 
       Ready for sign-off:
         radio (87%): passed R1 on 2027-01-02, R2 on 2027-01-04
+
+      """
+  })
+}
+
+test "a confirmation that must wait takes the heaviest exercise that would count" with scenarios {
+  in_school(rush_school, () => {
+    _ = output("record ann R2 pass --today 2027-01-04")
+    expect output("next ann --today 2027-01-04") == """
+      Next: R4, Rush hour (heavy traffic), to confirm radio
+        radio is at 68%: it was last passed in R2 on 2027-01-04.
+        R4 tests it alone, so the result will be clear.
+        On another day, an unprompted pass would be success 2 of 2 in moderate or heavy traffic. Today it adds none.
+
+      Ready for sign-off: none
 
       """
   })

@@ -62,6 +62,24 @@ test "a session is dated by the school's own clock" with scenarios {
   })
 }
 
+test "--today is trusted, and isn't held to 2000" with scenarios {
+  in_school(example, () => {
+    expect output("record ann B1 pass --today 1999-12-31") == """
+      Recorded session 1: B1 on 1999-12-31, light traffic
+        phraseology  pass  30%  ->  55%
+
+      Next: B2, Quiet overflights (light traffic), to introduce scanning
+        scanning hasn't been tested yet.
+        Of the open exercises that test it, B2 has the least else to go wrong: phraseology (55%).
+        An unprompted pass would be success 1 of 3.
+      Or: B3, Headings to the localizer (light traffic), to introduce vectoring
+
+      Ready for sign-off: none
+
+      """
+  })
+}
+
 test "an exercise that was run too early is recorded with a note" with scenarios {
   in_school(example, () => {
     expect output("record ann C1 pass --today 2027-01-05")
@@ -77,6 +95,46 @@ test "a session that's entered late has the note, if it was run before the sign-
     expect output("record ann S1 pass --date 2027-01-07 --today 2027-01-09")
       .contains("Note: S1 has prerequisites that weren't signed off on 2027-01-07: phraseology\n")
     expect not output("record ann S1 pass --date 2027-01-08 --today 2027-01-09").contains("Note:")
+  })
+}
+
+test "a late session's marks, note and advice are all reported, and it's saved" with scenarios {
+  in_school(example, () => {
+    _ = output("record ann B1 pass --today 2027-01-04")
+    _ = output("record ann B4 pass --today 2027-01-05")
+    _ = output("sign-off ann phraseology --by Ruiz --today 2027-01-07")
+    marks = "prompted --pass phraseology --untested handoff --by 'J. Ruiz'"
+    expect output("record ann C3 {marks} --date 2027-01-03 --today 2027-01-08") == """
+      Recorded session 3: C3 on 2027-01-03, heavy traffic, marked by J. Ruiz
+        phraseology  pass               84%  ->  93%
+        scanning     prompted (shared)  67%  ->  65%
+        handoff      no evidence        30%
+        separation   prompted (shared)  30%  ->  27%
+      Note: C3 has prerequisites that weren't signed off on 2027-01-03: scanning, vectoring, handoff
+
+      Next: B2, Quiet overflights (light traffic), to confirm scanning
+        scanning is at 65%: it was last passed in B4 on 2027-01-05.
+        Of the open exercises that would count soonest, B2 has the least else to go wrong: phraseology (93%).
+        An unprompted pass would be success 2 of 3.
+      Or: B3, Headings to the localizer (light traffic), to confirm vectoring
+      Or: S2, Around the weather (moderate traffic), to introduce handoff
+
+      Ready for sign-off: none
+
+      """
+    expect output("history ann") == """
+      session 3: C3 on 2027-01-03, heavy traffic, marked by J. Ruiz
+        phraseology  pass
+        scanning     prompted (shared)
+        separation   prompted (shared)
+      session 1: B1 on 2027-01-04, light traffic
+        phraseology  pass
+      session 2: B4 on 2027-01-05, moderate traffic
+        phraseology  pass
+        scanning     pass
+        vectoring    pass
+
+      """
   })
 }
 

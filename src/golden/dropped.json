@@ -1,0 +1,8 @@
+{
+  "successes": 2,
+  "standard": {"traffic": "moderate", "successes": 1},
+  "skills": [
+    {"id": "scan", "title": "Scan"}
+  ],
+  "exercises": []
+}
