@@ -1,9 +1,7 @@
 import ./catalog { Skill, Standard, Traffic }
 import ./estimate { Mark }
-import ./marking { Sheet }
-import ./model { Model }
-import ./record { Entry }
-import ./samples { DayNumber, Drill, Run, day, record_of, small_school }
+import ./samples { DayNumber, Drill, OneOrTwo, Run, day, enter, record_of, small_school }
+import ./steps { MarkingStep, Step, after_steps }
 
 fn advice_for(record: Record, on: Int) -> List<Text> {
   recommend(small_school(), record, day(on))
@@ -64,33 +62,29 @@ test "a standard that's added later changes no advice while the sign-offs stand"
     school.skills[at].standard = Standard { traffic: :heavy, successes: 1 }
   }
 
-  run_on(edit record, :a, 5, each(Mark.all))
+  enter(edit record, Drill.a.exercise(), 5, each(Mark.all))
   today = day(each(5, 200))
   expect recommend(school, record, today) == recommend(small_school(), record, today)
-}
-
-fn run_on(edit record: Record, drill: Drill, on: Int, result: Mark, traffic: Traffic = :moderate) {
-  record.enter(drill.exercise(), Entry { date: day(on), traffic, sheet: Sheet { result } })
 }
 
 test "a new skill comes first only while the latest session was a refresh" {
   var record = with_two_signed_off()
   expect advice_for(record, 200) == ["refresh a: a", "refresh b: b", "introduce c: ac"]
-  run_on(edit record, :a, 200, :pass)
+  enter(edit record, Drill.a.exercise(), 200, :pass)
   expect advice_for(record, 200) == ["introduce c: ac", "refresh b: b"]
 
   // This is entered last, but it isn't the latest.
-  run_on(edit record, :a, 3, :pass)
+  enter(edit record, Drill.a.exercise(), 3, :pass)
   expect advice_for(record, 200) == ["introduce c: ac", "refresh b: b"]
 
   // This is the latest of its day, and a was already over 60%.
-  run_on(edit record, :a, 200, :pass)
+  enter(edit record, Drill.a.exercise(), 200, :pass)
   expect advice_for(record, 200) == ["refresh b: b", "introduce c: ac"]
 }
 
 test "a refresh counts whatever its mark" {
   var record = with_two_signed_off()
-  run_on(edit record, :b, 200, each(:prompted, :fail))
+  enter(edit record, Drill.b.exercise(), 200, each(:prompted, :fail))
   expect advice_for(record, 200) == ["isolate b: b", "introduce c: ac", "refresh a: a"]
 }
 
@@ -98,13 +92,13 @@ test "a session is a refresh by the estimate on its own day" {
   var record = with_two_signed_off()
   expect [101, 102].map(on => estimate.percent(record.estimate_on("a", day(on)))) == [60, 59]
   (on, first) = each((101, "refresh b: b"), (102, "introduce c: ac"))
-  run_on(edit record, :a, on, :pass)
+  enter(edit record, Drill.a.exercise(), on, :pass)
   expect advice_for(record, 110)[0] == first
 }
 
 test "a session is a refresh only if a sign-off from an earlier day still stands" {
   var record = with_two_signed_off()
-  run_on(edit record, :a, 200, :pass, :heavy)
+  enter(edit record, Drill.a.exercise(), 200, :pass, :heavy)
   expect advice_for(record, 200) == ["introduce c: ac", "refresh b: b"]
   _ = record.withdraw("a")
   sign_off_all_ready(small_school(), edit record, day(200))
@@ -113,7 +107,7 @@ test "a session is a refresh only if a sign-off from an earlier day still stands
 
 test "a poor mark is isolated as soon as the skill has faded under 85%" {
   var record = with_two_signed_off()
-  run_on(edit record, :a, 6, :prompted, :heavy)
+  enter(edit record, Drill.a.exercise(), 6, :prompted, :heavy)
   expect [6, 7].map(on => estimate.percent(record.estimate_on("a", day(on)))) == [85, 84]
   expect [6, 7].map(on => advice_for(record, on)[0]) == ["introduce c: ac", "isolate a: a"]
 }
@@ -130,24 +124,6 @@ test "a weak skill is never passed over while an open exercise tests it" (runs: 
   expect (first.purpose, record.estimate_on(first.focus, day(6))) == (:isolate, weakest.estimate)
 }
 
-// Plain results have a case of their own, so that marks are often shared.
-type Step = marked(Run) | plain(Drill, DayNumber, Mark)
-
-fn after_steps(steps: [Step]) -> (Record, Model) {
-  var record = Record.new(), model = Model {}
-  for step in steps {
-    run = match step {
-      :marked(given) => given
-      :plain(drill, number, result) => Run { drill, day: number, result }
-    }
-
-    run.enter_in(edit record)
-    model.enter(run)
-  }
-
-  (record, model)
-}
-
 // The small school with just these drills, and no prerequisites.
 fn school_of(drills: [Drill]) -> Catalog {
   exercises = drills.map(drill => Exercise { ..drill.exercise(), prerequisites: [] })
@@ -159,7 +135,7 @@ fn Recommendation.drill(self) -> Drill {
 }
 
 // Only a skill that has no drill of its own can be isolated with an inconclusive exercise.
-test "skills are isolated in the order that a plain model gives" (steps: List<Step>) {
+test "skills are isolated in the order that a plain model gives" (steps: List<MarkingStep>) {
   (record, model) = after_steps(steps)
   weak = ["a", "b", "c"].filter(skill => {
     model.latest(skill) is some(latest)
@@ -179,15 +155,13 @@ test "skills are isolated in the order that a plain model gives" (steps: List<St
   }
 }
 
-type Needed = Int where 1 <= it <= 2
-
 test "confirmations that needn't wait are in the order that a plain model gives" (
-  steps: List<Step>,
+  steps: List<MarkingStep>,
   passes: [(Drill, DayNumber); 4],
-  needed: [(Needed, Traffic); 3],
+  needed: [(OneOrTwo, Traffic); 3],
 ) {
   (record, model) =
-    after_steps(steps + passes.map(((drill, number)) => Step.plain(drill, number, :pass)))
+    after_steps(steps + passes.map(((drill, number)) => Step.pass(drill, number, none)))
   var school = school_of(Drill.all)
   for at, (successes, traffic) in needed {
     school.skills[at].successes = successes
@@ -213,7 +187,7 @@ test "confirmations that needn't wait are in the order that a plain model gives"
 fn follow_advice(catalog: Catalog, sessions: Int, weak_skill: Str = "", gap: Int = 1) -> Record {
   var record = Record.new()
   for done in 0..sessions {
-    if run_advice(catalog, edit record, day(1 + done * gap), weak_skill) is none { break }
+    if run_advice(catalog, edit record, 1 + done * gap, weak_skill) is none { break }
   }
 
   record
@@ -223,15 +197,14 @@ fn follow_advice(catalog: Catalog, sessions: Int, weak_skill: Str = "", gap: Int
 fn run_advice(
   catalog: Catalog,
   edit record: Record,
-  today: Date,
+  on: Int,
   weak_skill: Str = "",
   poor: Mark = :fail,
 ) -> Recommendation? {
-  next = try recommend(catalog, record, today).first()
+  next = try recommend(catalog, record, day(on)).first()
   result: Mark = if next.exercise.skills.any(skill => skill == weak_skill) { poor } else { :pass }
-  entry = Entry { date: today, traffic: next.exercise.traffic, sheet: Sheet { result } }
-  record.enter(next.exercise, entry)
-  sign_off_all_ready(catalog, edit record, today)
+  enter(edit record, next.exercise, on, result)
+  sign_off_all_ready(catalog, edit record, day(on))
   next
 }
 
@@ -255,7 +228,7 @@ test "a weakness that starts at any point of the example is isolated within six 
   (weak, passes, poor) = (school.skills[each(0..6)].id, each(0..12), each(Mark.fail, :prompted))
   var record = follow_advice(school, passes), poor_sessions = 0
   for number in passes + 1..=30 {
-    next = run_advice(school, edit record, day(number), weak, poor) else return
+    next = run_advice(school, edit record, number, weak, poor) else return
     if next.purpose is :isolate and next.focus == weak { return }
     if next.exercise.skills.has(weak) { poor_sessions += 1 }
     expect poor_sessions <= 6 and number < 30
@@ -323,7 +296,7 @@ type MixedOutlines = List<MixedOutline> where it.size <= 8
 
 // Each skill has a light drill, and one exercise tests them all. The outlines add to those.
 fn mixed_school(
-  needed: [(Needed, Traffic?)],
+  needed: [(OneOrTwo, Traffic?)],
   all_traffic: Traffic,
   outlines: [MixedOutline],
 ) -> Catalog {
@@ -350,7 +323,7 @@ fn mixed_school(
 
 // The timetable repeats. It gives the days until each visit, and whether that has a second session.
 test "on any timetable with a pass every 30 days, a trainee gets all but the dead ends" (
-  needed: [(Needed, Traffic?); 8],
+  needed: [(OneOrTwo, Traffic?); 8],
   left_out: Position,
   all_traffic: Traffic,
   outlines: MixedOutlines,
@@ -364,8 +337,8 @@ test "on any timetable with a pass every 30 days, a trainee gets all but the dea
     if record.sign_offs.size + dead_ends.size == school.skills.size { break }
     (gap, is_double) = timetable[visit % 3]
     number += gap
-    _ = run_advice(school, edit record, day(number))
-    if is_double { _ = run_advice(school, edit record, day(number)) }
+    _ = run_advice(school, edit record, number)
+    if is_double { _ = run_advice(school, edit record, number) }
   }
 
   expect school.skills.filter(skill => not record.sign_offs.has(skill.id)) == dead_ends
@@ -419,8 +392,7 @@ test "the highest estimate goes first among skills that have their passes, whate
   var record = Record.new()
   own = List.filled_by(width, at => school.exercises[2 * at])
   for at, exercise in [school.exercises[2 * width]] + own {
-    entry = Entry { date: day(at), traffic: exercise.traffic, sheet: Sheet { result: :pass } }
-    record.enter(exercise, entry)
+    enter(edit record, exercise, at, :pass)
   }
 
   expect recommend(school, record, day(200))[0].focus == first

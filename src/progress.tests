@@ -2,7 +2,8 @@ import ./catalog { Standard }
 import ./estimate { Mark }
 import ./model { Model }
 import ./record { Correction }
-import ./samples { DayNumber, Drill, Run, day, record_of, small_school }
+import ./samples { DayNumber, Drill, OneToFour, day, record_of, small_school }
+import ./steps { Step, after_steps }
 
 fn stage_of_a(runs: [(Drill, DayNumber, Mark)], on: Int = 6) -> Stage {
   standings(small_school(), record_of(runs), day(on))[0].stage
@@ -39,12 +40,9 @@ test "a skill's own number of successes replaces the school's" {
 
 // Skill a needs two successes, and two in heavy traffic.
 fn heavy_stage_of_a(runs: [(Drill, DayNumber, Traffic)]) -> Stage {
-  var school = small_school(), record = Record.new()
+  var school = small_school()
   school.standard = Standard { traffic: :heavy, successes: 2 }
-  for (drill, number, traffic) in runs {
-    Run { drill, day: number, result: :pass, traffic }.enter_in(edit record)
-  }
-
+  (record, _) = after_steps(runs.map(((drill, on, traffic)) => Step.pass(drill, on, traffic)))
   standings(school, record, day(6))[0].stage
 }
 
@@ -56,40 +54,7 @@ test "a standard's passes go by the recorded traffic, on different exercises and
   expect heavy_stage_of_a([(:a, 1, :heavy), (:ab, 1, :heavy), (:a, 2, :heavy)]) == :ready
 }
 
-// Plain passes have a case of their own, so that skills often become ready.
-type Step =
-  | run(Run)
-  | pass(Drill, DayNumber, Traffic?)
-  | remove(position: u8)
-  | correct(position: u8, DayNumber?, Traffic?)
-
-type Needed = Int where 1 <= it <= 4
 type Today = Int where 6 <= it <= 40
-
-fn Step.take_in(self, edit record: Record, edit model: Model) {
-  run = match self {
-    :run(given) => given
-    :pass(drill, number, traffic) => Run { drill, day: number, result: :pass, traffic }
-    :remove(position) => {
-      if model.marks.is_empty() { return }
-      number = model.marks[Int(position) % model.marks.size].session
-      _ = record.remove(number)
-      model.marks.retain(given => given.session != number)
-      return
-    }
-    :correct(position, on, traffic) => {
-      if model.marks.is_empty() { return }
-      number = model.marks[Int(position) % model.marks.size].session
-      fix = Correction { date: on.map(given => day(given)), traffic }
-      _ = record.correct(small_school(), number, fix)
-      model.correct(number, on, traffic)
-      return
-    }
-  }
-
-  run.enter_in(edit record)
-  model.enter(run)
-}
 
 fn expect_agreement(school: Catalog, record: Record, model: Model, today: Int) {
   for found in standings(school, record, day(today)) {
@@ -106,10 +71,10 @@ fn expect_agreement(school: Catalog, record: Record, model: Model, today: Int) {
 
 test "every skill stands where a plain model says" (
   steps: List<Step>,
-  usual: Needed,
-  for_a: Needed?,
-  usual_standard: (Traffic, Needed)?,
-  standard_for_a: (Traffic, Needed)?,
+  usual: OneToFour,
+  for_a: OneToFour?,
+  usual_standard: (Traffic, OneToFour)?,
+  standard_for_a: (Traffic, OneToFour)?,
   today: Today,
 ) {
   var school = small_school(), record = Record.new(), model = Model {}
@@ -172,11 +137,14 @@ test "a correction is refused just when a plain model says that a sign-off would
 
 // Generated steps seldom land this near the threshold.
 test "a skill stays ready until the very day that it fades under 85%" {
-  var school = small_school(), record = Record.new(), model = Model {}
+  var school = small_school()
   school.successes = each(1, 2, 3, 4)
-  for at, drill in [Drill.a, :ab, :ab_heavy, :ac] {
-    Step.pass(drill, at + 1, none).take_in(edit record, edit model)
-  }
+  (record, model) = after_steps([
+    :pass(:a, 1, none),
+    :pass(:ab, 2, none),
+    :pass(:ab_heavy, 3, none),
+    :pass(:ac, 4, none),
+  ])
 
   for today in 4..40 { expect_agreement(school, record, model, today) }
   expect [25, 26].map(on => standings(school, record, day(on))[0].stage) == [:ready, :not_secure]

@@ -2,7 +2,8 @@ import ./catalog { Catalog, Standard, Traffic }
 import ./estimate { Mark }
 import ./model { Model }
 import ./record { Record }
-import ./samples { DayNumber, Drill, Run, day, record_of, small_school }
+import ./samples { DayNumber, Drill, OneToThree, Run, day, record_of, small_school }
+import ./steps { Step, after_steps }
 
 fn words(record: Record, on: Int, school: Catalog = small_school()) -> Text {
   next_exercise(
@@ -72,19 +73,19 @@ test "a confirmation that's offered counts today, unless it says another day" (
   }
 }
 
-fn heavy_school(successes: Needed) -> Catalog {
-  Catalog { ..small_school(), successes: 3, standard: Standard { traffic: :heavy, successes } }
+// Each skill needs three successes, and has this standard.
+fn school_with(standard: (Traffic, OneToThree)) -> Catalog {
+  (traffic, successes) = standard
+  Catalog { ..small_school(), successes: 3, standard: Standard { traffic, successes } }
 }
 
 test "it says when a pass would count toward the standard only on another day" {
   var record = Record.new()
   Run { drill: :ab, day: 1, result: :pass, traffic: :heavy }.enter_in(edit record)
-  expect words(record, 1, heavy_school(3)).contains(
+  expect words(record, 1, school_with((:heavy, 3))).contains(
     "On another day, an unprompted pass would be success 2 of 3 in heavy traffic. Today it adds none."
   )
 }
-
-type Needed = Int where 1 <= it <= 3
 
 // What a pass of the drill at its usual traffic would be for the skill, by the model's counts.
 fn counts_as(model: Model, school: Catalog, skill: Str, drill: Drill, on: DayNumber) -> Text? {
@@ -126,16 +127,13 @@ type Earlier = Int where 3 <= it <= 5
 test "what a pass would add, and whether that confirms a skill, is as a plain model says" (
   runs: List<(Drill, Earlier, Traffic)>,
   last_mark: Mark,
-  standard: (Traffic, Needed),
+  standard: (Traffic, OneToThree),
 ) {
-  var school = heavy_school(1), record = Record.new(), model = Model {}
-  school.standard = Standard { traffic: standard.0, successes: standard.1 }
-  for at, (drill, number, traffic) in runs {
-    result: Mark = if at == runs.size - 1 { last_mark } else { :pass }
-    run = Run { drill, day: number, result, traffic }
-    run.enter_in(edit record)
-    model.enter(run)
-  }
+  var school = school_with(standard)
+  (record, model) = after_steps(List.filled_by(runs.size, at => {
+    (drill, on, traffic) = runs[at]
+    Step.plain(drill, on, if at == runs.size - 1 { last_mark } else { :pass }, traffic)
+  }))
 
   focus = progress.standings(school, record, day(5))[0]
   if focus.stage is :ready { return }
@@ -181,17 +179,11 @@ test "it says why there's nothing to run" {
 test "when it says that no open exercise would add a success, a plain model finds none" (
   passes: [(Drill, Earlier, Traffic); 3],
   offered: [Drill; 3],
-  standard: (Traffic, Needed),
+  standard: (Traffic, OneToThree),
 ) {
-  var school = heavy_school(1), record = Record.new(), model = Model {}
-  school.standard = Standard { traffic: standard.0, successes: standard.1 }
+  var school = school_with(standard)
   school.exercises = offered.map(drill => drill.exercise())
-  for (drill, number, traffic) in passes {
-    run = Run { drill, day: number, result: :pass, traffic }
-    run.enter_in(edit record)
-    model.enter(run)
-  }
-
+  (record, model) = after_steps(passes.map(((drill, on, traffic)) => Step.pass(drill, on, traffic)))
   named = words(record, 5, school)
       .strip_prefix("Next: nothing. No open exercise would add a success for ")
     else return

@@ -1,31 +1,19 @@
 import ./catalog { Standard }
-import ./estimate { Mark }
-import ./model { Model }
-import ./samples { DayNumber, Drill, Run, day, small_school }
-
-// Plain results have a case of their own, so that there are many passes and shared marks.
-type Step = marked(Run) | plain(Drill, DayNumber, Mark, Traffic)
+import ./samples { day, small_school }
+import ./steps { MarkingStep, Step, after_steps }
 
 // The dates come from the printed line, so this holds whichever passes are chosen for it.
 test "each ready skill has a count of its poor marks since the earliest pass on its line" (
-  steps: List<Step>,
+  steps: List<MarkingStep>,
   standard: Traffic,
 ) {
-  var school = small_school(), record = Record.new(), model = Model {}
+  var school = small_school()
   school.standard = Standard { traffic: standard, successes: 1 }
 
   // These make every skill ready, however badly they did before.
-  recovery = [Step.plain(:ab, 5, :pass, :light), :plain(:ac, 5, :pass, :light)]
-    + List.filled(4, Step.plain(:abc, 6, :pass, :heavy))
-  for step in steps + recovery {
-    run = match step {
-      :marked(given) => given
-      :plain(drill, number, result, traffic) => Run { drill, day: number, result, traffic }
-    }
-
-    run.enter_in(edit record)
-    model.enter(run)
-  }
+  recovery =
+    [Step.pass(:ab, 5, :light), :pass(:ac, 5, :light)] + List.filled(4, Step.pass(:abc, 6, :heavy))
+  (record, model) = after_steps(steps + recovery)
 
   printed = ready_list(progress.standings(school, record, day(6)))
   var expected = "Ready for sign-off:\n"

@@ -33,6 +33,12 @@ pub fn day(number: Int) -> Date {
 
 // There are few days, so that generated sessions often share one.
 pub type DayNumber = Int where 1 <= it <= 6
+
+// Generated numbers of successes. Each test draws up to as many as its school can use.
+pub type OneOrTwo = Int where 1 <= it <= 2
+pub type OneToThree = Int where 1 <= it <= 3
+pub type OneToFour = Int where 1 <= it <= 4
+
 pub type OwnMark = unmarked | passed | prompted | failed | untested
 
 pub data Run {
@@ -43,11 +49,18 @@ pub data Run {
   traffic: Traffic? = none,              // if it wasn't the catalog's
 }
 
-pub fn Run.entry(self) -> Entry {
-  var sheet = Sheet { result: @result }
-  exercise = @drill.exercise()
+// Enters a session of any exercise on any day. `traffic` and `marks` are as in a Run.
+pub fn enter(
+  edit record: Record,
+  exercise: Exercise,
+  on: Int,
+  result: Mark,
+  traffic: Traffic? = none,
+  marks: [OwnMark] = [],
+) {
+  var sheet = Sheet { result }
   for at, skill in exercise.skills {
-    match @marks[at] {
+    match marks.get(at) else :unmarked {
       :unmarked => {}
       :passed => sheet.passed.push(skill)
       :prompted => sheet.prompted.push(skill)
@@ -56,13 +69,15 @@ pub fn Run.entry(self) -> Entry {
     }
   }
 
-  Entry { date: day(@day), traffic: @traffic else exercise.traffic, sheet }
+  record.enter(exercise, Entry { date: day(on), traffic: traffic else exercise.traffic, sheet })
 }
 
 // A run that tests nothing, or whose poor result no skill can take, is refused, and leaves the
 // record as it was.
 pub fn Run.enter_in(self, edit record: Record) {
-  record.enter(@drill.exercise(), @entry()) catch :nothing_tested | :all_passed(_) {}
+  exercise = @drill.exercise()
+  enter(edit record, exercise, @day, @result, @traffic, @marks) catch :nothing_tested
+    | :all_passed(_) {}
 }
 
 pub fn record_of(runs: [(Drill, DayNumber, Mark)]) -> Record {
