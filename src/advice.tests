@@ -1,17 +1,14 @@
-import ./catalog { Skill, Standard, Traffic }
+import ./catalog { Standard, Traffic }
+import ./drills { drill_school, too_many_to_take_turns }
 import ./estimate { Mark }
-import ./samples { DayNumber, Drill, OneOrTwo, Run, day, enter, record_of, small_school }
+import ./samples {
+  DayNumber, Drill, OneOrTwo, Run, day, enter, record_of, sign_off_all_ready, small_school,
+}
 import ./steps { MarkingStep, Step, after_steps }
 
 fn advice_for(record: Record, on: Int) -> List<Text> {
   recommend(small_school(), record, day(on))
     .map(each => "{each.purpose} {each.focus}: {each.exercise.id}")
-}
-
-fn sign_off_all_ready(catalog: Catalog, edit record: Record, today: Date) {
-  for skill in catalog.skills {
-    record.sign_off(catalog, skill, "Ruiz", today) catch _ {}
-  }
 }
 
 test "a new trainee starts with one skill at a time, and nothing that's locked" {
@@ -182,218 +179,19 @@ test "confirmations that needn't wait are in the order that a plain model gives"
   }
 }
 
-// A trainee runs the recommended exercise every `gap` days, and fails those that test the weak
-// skill. The instructor gives only the overall result, and signs off whatever is put forward.
-fn follow_advice(catalog: Catalog, sessions: Int, weak_skill: Str = "", gap: Int = 1) -> Record {
-  var record = Record.new()
-  for done in 0..sessions {
-    if run_advice(catalog, edit record, 1 + done * gap, weak_skill) is none { break }
-  }
-
-  record
-}
-
-// Returns the advice that was followed, if there was any.
-fn run_advice(
-  catalog: Catalog,
-  edit record: Record,
-  on: Int,
-  weak_skill: Str = "",
-  poor: Mark = :fail,
-) -> Recommendation? {
-  next = try recommend(catalog, record, day(on)).first()
-  result: Mark = if next.exercise.skills.any(skill => skill == weak_skill) { poor } else { :pass }
-  enter(edit record, next.exercise, on, result)
-  sign_off_all_ready(catalog, edit record, day(on))
-  next
-}
-
-const example: [u8] = embed "../example/catalog.json"
-
-test "a hidden weakness is found from overall results alone" {
-  school = catalog.parse(example.utf8_lossy())
-  weak = school.skills[each(0..6)].id
-  record = follow_advice(school, 30, weak)
-
-  // B2 is inconclusive, and its failures have just taken phraseology under 85% again.
-  expected: List<Id> = if weak == "scanning" { ["phraseology", weak] } else { [weak] }
-  expect recommend(school, record, day(30)).first_items(expected.size).map(each => each.focus)
-    == expected
-  expect school.skills.min_by(skill => record.estimate_on(skill.id, day(30)))?.id == weak
-}
-
-// It may not show at all, if the course has no exercise of that skill left.
-test "a weakness that starts at any point of the example is isolated within six poor sessions" {
-  school = catalog.parse(example.utf8_lossy())
-  (weak, passes, poor) = (school.skills[each(0..6)].id, each(0..12), each(Mark.fail, :prompted))
-  var record = follow_advice(school, passes), poor_sessions = 0
-  for number in passes + 1..=30 {
-    next = run_advice(school, edit record, number, weak, poor) else return
-    if next.purpose is :isolate and next.focus == weak { return }
-    if next.exercise.skills.has(weak) { poor_sessions += 1 }
-    expect poor_sessions <= 6 and number < 30
-  }
-}
-
-test "a trainee who passes a session every 30 days finishes the example" {
-  expect follow_advice(catalog.parse(example.utf8_lossy()), 150, gap: 30).sign_offs.size == 6
-}
-
-type Topic = p | q | r | s
-data Outline { first: Topic, second: Topic, after: Topic?, traffic: Traffic }
-
-fn id_of(text: Str) -> Id { Id.of(text) else panic("the tests use plain names") }
-
-test "in any catalog, a trainee who always passes gets every skill that isn't a dead end" (
-  outlines: List<Outline>,
-  needs_two: Bool,
-  standards: [(Traffic, Bool)?; 4],
-) {
-  skills = Topic.all.map(topic => {
-    standard = standards[Int(topic)].map(((traffic, is_two)) => {
-      Standard { traffic, successes: if is_two and needs_two { 2 } else { 1 } }
-    })
-
-    Skill { id: id_of(topic.name), title: "Skill", successes: none, standard }
-  })
-
-  exercises = List.filled_by(outlines.size, at => {
-    Outline { first, second, after, traffic } = outlines[at]
-    tested = Set.of([id_of(first.name), id_of(second.name)]).keys()
-    prerequisites: List<Id> = if after is some(topic) { [id_of(topic.name)] } else { [] }
-    Exercise { id: id_of("E{at}"), title: "Drill", traffic, skills: tested, prerequisites }
-  })
-
-  school = Catalog { successes: if needs_two { 2 } else { 1 }, skills, exercises }
-  record = follow_advice(school, 20)
-  expect skills.filter(skill => not record.sign_offs.has(skill.id))
-    == school.dead_ends().map(each => each.skill)
-}
-
-type Gap = Int where 1 <= it <= 30
-type Length = Int where 1 <= it <= 12
-
-// A light exercise does the least for a skill, and one of a single skill keeps no other fresh.
-test "however many skills there are to keep fresh, a trainee who always passes finishes" (
-  length: Length,
-  gap: Gap,
-  traffic: Traffic,
-) {
-  skills =
-    List.filled_by(length, at => Skill { id: id_of("s{at}"), title: "Skill", successes: none })
-  exercises = List.filled_by(2 * length, at => {
-    Exercise { id: id_of("E{at}"), title: "Drill", traffic, skills: [skills[at / 2].id] }
-  })
-
-  record = follow_advice(Catalog { successes: 2, skills, exercises }, 5 * length, gap: gap)
-  expect record.sign_offs.size == length
-}
-
-// Skills are given by their positions, and any past the catalog's last are left out.
-data MixedOutline { tested: [Bool; 8], after: Position?, traffic: Traffic }
-type Position = Int where 0 <= it < 8
-type MixedOutlines = List<MixedOutline> where it.size <= 8
-
-// Each skill has a light drill, and one exercise tests them all. The outlines add to those.
-fn mixed_school(
-  needed: [(OneOrTwo, Traffic?)],
-  all_traffic: Traffic,
-  outlines: [MixedOutline],
-) -> Catalog {
-  skills = List.filled_by(needed.size, at => {
-    standard = needed[at].1.map(traffic => Standard { traffic, successes: 1 })
-    Skill { id: id_of("s{at}"), title: "Skill", successes: needed[at].0, standard }
-  })
-
-  ids = skills.map(skill => skill.id)
-  var exercises = ids.map(id => Exercise { id, title: "Drill", traffic: :light, skills: [id] })
-  exercises.push(Exercise { id: "All", title: "Drill", traffic: all_traffic, skills: ids })
-  for at, MixedOutline { tested, after, traffic } in outlines {
-    var exercise = Exercise { id: id_of("E{at}"), title: "Drill", traffic, skills: [] }
-    for position, id in ids {
-      if tested[position] { exercise.skills.push(id) }
-      if after == position { exercise.prerequisites.push(id) }
-    }
-
-    if not exercise.skills.is_empty() { exercises.push(exercise) }
-  }
-
-  Catalog { successes: 2, skills, exercises }
-}
-
-// The timetable repeats. It gives the days until each visit, and whether that has a second session.
-test "on any timetable with a pass every 30 days, a trainee gets all but the dead ends" (
-  needed: [(OneOrTwo, Traffic?); 8],
-  left_out: Position,
-  all_traffic: Traffic,
-  outlines: MixedOutlines,
-  timetable: [(Gap, Bool); 3],
-) {
-  set_time_limit(120s)
-  school = mixed_school(needed[left_out..], all_traffic, outlines)
-  dead_ends = school.dead_ends().map(each => each.skill)
-  var record = Record.new(), number = 0
-  for visit in 0..10 * school.skills.size {
-    if record.sign_offs.size + dead_ends.size == school.skills.size { break }
-    (gap, is_double) = timetable[visit % 3]
-    number += gap
-    _ = run_advice(school, edit record, number)
-    if is_double { _ = run_advice(school, edit record, number) }
-  }
-
-  expect school.skills.filter(skill => not record.sign_offs.has(skill.id)) == dead_ends
-}
-
-// Days between sessions, and enough skills that they would fade too far if they took turns.
-test "a trainee finishes with too many skills to take turns, at any pace" {
-  set_time_limit(120s)
-  (gap, width) = each((30, 2), (14, 4), (7, 7), (3, 18))
-  school = mixed_school(List.filled(width, (2, none)), :light, [])
-  expect follow_advice(school, 10 * width, gap: gap).sign_offs.size == width
-}
-
-// Each skill has two light exercises of its own, and one moderate exercise tests them all.
-fn wide_school(width: Int, standard: Standard?) -> Catalog {
-  skills =
-    List.filled_by(width, at => Skill { id: id_of("s{at}"), title: "Skill", successes: none })
-  var exercises = List.filled_by(2 * width, at => {
-    Exercise { id: id_of("E{at}"), title: "Drill", traffic: :light, skills: [skills[at / 2].id] }
-  })
-
-  all = skills.map(skill => skill.id)
-  exercises.push(Exercise { id: "All", title: "Drill", traffic: :moderate, skills: all })
-  Catalog { successes: 2, standard, skills, exercises }
-}
-
-const one_moderate = Standard { traffic: :moderate, successes: 1 }
-
-// The standard sends the trainee to the shared exercise, and then every skill needs confirming.
-test "a trainee finishes even if a standard leaves many skills to confirm at once" {
-  set_time_limit(120s)
-  width = each(48, 49, 60)
-  school = wide_school(width, each(none, one_moderate))
-  expect follow_advice(school, 600).sign_offs.size == width
-}
-
-// Each skill needs two successes, so it has to be passed in the shared exercise as well as its own.
-test "a trainee finishes without a standard too, with many skills to confirm at once" {
-  set_time_limit(120s)
-  width = each(48, 49, 50, 60)
-  var school = wide_school(width, none)
-  school.exercises = List.filled_by(width + 1, at => school.exercises[2 * at])
-  school.exercises[width].traffic = :light
-  expect follow_advice(school, 600).sign_offs.size == width
-}
-
+// The narrower school wouldn't stall if its skills took turns, but it has the same order.
 test "the highest estimate goes first among skills that have their passes, whatever the standard" {
-  (width, first) = each((48, "s47"), (49, "s48"))
-  standard = each(none, one_moderate, Standard { traffic: :light, successes: 1 })
-  school = wide_school(width, standard)
-  var record = Record.new()
-  own = List.filled_by(width, at => school.exercises[2 * at])
-  for at, exercise in [school.exercises[2 * width]] + own {
-    enter(edit record, exercise, at, :pass)
+  width = each(too_many_to_take_turns - 1, too_many_to_take_turns)
+  var school = drill_school(width, drills: 2, all: :moderate), record = Record.new()
+  school.standard = each(
+    none,
+    Standard { traffic: :moderate, successes: 1 },
+    Standard { traffic: :light, successes: 1 },
+  )
+  for on, id in ["All"] + List.filled_by(width, at => "D{at + 1}") {
+    exercise = school.exercises.first_where(each => each.id == id) else panic("it's in the school")
+    enter(edit record, exercise, on, :pass)
   }
 
-  expect recommend(school, record, day(200))[0].focus == first
+  expect recommend(school, record, day(200))[0].focus == "k{width}"
 }

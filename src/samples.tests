@@ -85,3 +85,9 @@ pub fn record_of(runs: [(Drill, DayNumber, Mark)]) -> Record {
   for (drill, number, result) in runs { Run { drill, day: number, result }.enter_in(edit record) }
   record
 }
+
+pub fn sign_off_all_ready(catalog: Catalog, edit record: Record, today: Date) {
+  for skill in catalog.skills {
+    record.sign_off(catalog, skill, "Ruiz", today) catch _ {}
+  }
+}
