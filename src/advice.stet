@@ -3,9 +3,10 @@
 import time { Date }
 import ./catalog { Catalog, Exercise }
 import ./estimate { Chance, Estimate }
+import ./last_runs { LastRun, is_inconclusive }
 import ./names { Id }
 import ./progress { Standing, Tally }
-import ./record { Record, Session, apart_from, estimate_by, is_latest, observed }
+import ./record { Record, apart_from, estimate_by, is_latest, observed }
 
 // A skill that's signed off is refreshed once its estimate is under this.
 const rusty_percent = 60
@@ -27,8 +28,7 @@ pub data Recommendation {
   gain: Gain,
   is_for_standard: Bool,  // the gain is one of the standard's passes
   others: Chance,         // that the exercise's other skills all go well
-  last_run: Date?,
-  inconclusive_on: Date? = none,  // its last run, if it's to isolate but is inconclusive
+  last_run: LastRun?,
 }
 
 // Lower comes first.
@@ -54,36 +54,6 @@ spec fn ends_with_refresh(record: Record) -> Bool {
         and estimate_by(time.epoch_day(session.date), earlier) < 600_000
     }
   }
-}
-
-// The session is of this exercise, and has a mark that's shared.
-spec fn is_unclear_run(session: Session, exercise: Id) -> Bool {
-  session.exercise == exercise and any _, finding in session.findings { finding.others is not none }
-}
-
-// Two of the exercise's sessions are like that, and all its others come before them.
-spec fn is_inconclusive(exercise: Id, sessions: [Session]) -> Bool {
-  any last in 0..sessions.size {
-    any previous in 0..sessions.size {
-      is_before(previous, last, sessions)
-        and is_unclear_run(sessions[last], exercise)
-        and is_unclear_run(sessions[previous], exercise)
-        and every at, other in sessions {
-          other.exercise != exercise
-            or at == last
-            or at == previous
-            or is_before(at, previous, sessions)
-        }
-    }
-  }
-}
-
-// By date, and then by order of entry.
-spec fn is_before(first: Int, second: Int, sessions: [Session]) -> Bool {
-  0 <= first < sessions.size
-    and 0 <= second < sessions.size
-    and (sessions[first].date < sessions[second].date
-      or (sessions[first].date == sessions[second].date and first < second))
 }
 
 // The best exercise for each skill that needs one, with the most urgent first.
@@ -125,7 +95,7 @@ pub fn recommend(catalog: Catalog, record: Record, today: Date) -> List<Recommen
 
   standings = progress.standings(catalog, record, today)
   estimates = Map.of(standings, standing => (standing.skill.id, standing.estimate))
-  last_runs = last_runs_in(record)
+  runs = last_runs.by_exercise(record.sessions)
   just_refreshed = latest_was_refresh(record)
   open = catalog.exercises.filter(exercise => progress.is_open(exercise, record, today))
 
@@ -136,13 +106,14 @@ pub fn recommend(catalog: Catalog, record: Record, today: Date) -> List<Recommen
     }
   }
 
-  best = standings.filter_map(
-    standing => best_for(standing, open, estimates, last_runs, record.sessions, today)
-  )
+  best = standings.filter_map(standing => best_for(standing, open, estimates, runs, today))
 
   best.sorted_by(each => {
     // Inconclusive exercises take turns, behind the others that isolate.
-    turn = each.inconclusive_on?.day_number() else Int.min_value()
+    turn = match each.last_run {
+      some(run) if each.purpose is :isolate and run.is_inconclusive => run.date.day_number()
+      else => Int.min_value()
+    }
 
     // Skills that have all their passes are finished one at a time, from the highest. If they took
     // turns, each could fade between its turns by as much as a pass adds.
@@ -150,45 +121,6 @@ pub fn recommend(catalog: Catalog, record: Record, today: Date) -> List<Recommen
     rank = if each.purpose is :confirm and each.gain is :not_needed { -chance } else { chance }
     (urgency(each.purpose, each.gain, just_refreshed), turn, rank, -each.others)
   })
-}
-
-// The date of the exercise's latest session, if the exercise is inconclusive.
-fn inconclusive_on(exercise: Id, sessions: [Session]) -> Date? {
-  claim (result is not none) == is_inconclusive(exercise, sessions)
-
-  last = try latest_run(exercise, sessions)
-  previous = try latest_run(exercise, sessions, skipping: last)
-  if has_shared_mark(sessions[last]) and has_shared_mark(sessions[previous]) {
-    sessions[last].date
-  } else {
-    none
-  }
-}
-
-// The position of the exercise's latest session, by date and then by order of entry.
-fn latest_run(exercise: Id, sessions: [Session], skipping: Int? = none) -> Int? {
-  claim if result is some(found) {
-    0 <= found < sessions.size and sessions[found].exercise == exercise and found != skipping
-  }
-
-  claim every at, other in sessions {
-    other.exercise != exercise
-      or at == skipping
-      or (result is some(found) and (at == found or is_before(at, found, sessions)))
-  }
-
-  var latest: Int? = none
-  for at, session in sessions {
-    if session.exercise != exercise or at == skipping { continue }
-    if latest is some(so_far) and session.date < sessions[so_far].date { continue }
-    latest = at
-  }
-
-  latest
-}
-
-fn has_shared_mark(session: Session) -> Bool {
-  session.findings.any((_, finding) => finding.others is not none)
 }
 
 fn latest_was_refresh(record: Record) -> Bool {
@@ -226,18 +158,14 @@ fn best_for(
   standing: Standing,
   open: [Exercise],
   estimates: Map<Id, Estimate>,
-  last_runs: Map<Id, Date>,
-  sessions: [Session],
+  runs: Map<Id, LastRun>,
   today: Date,
 ) -> Recommendation? {
   claim if result is some(best) {
     open.has(best.exercise) and best.exercise.skills.has(best.focus)
   }
 
-  claim if result is some(best) {
-    (best.inconclusive_on is not none)
-      == (best.purpose is :isolate and is_inconclusive(best.exercise.id, sessions))
-  }
+  claim if result is some(best) { best.last_run == runs.get(best.exercise.id) }
 
   purpose = try purpose_for(standing)
   focus = standing.skill.id
@@ -247,19 +175,17 @@ fn best_for(
     if purpose is :confirm and gain is :nothing | :too_light { return none }
     rest = exercise.skills.filter(skill => skill != focus).map(skill => estimates[skill])
     others = estimate.chance_all_go_well(rest, exercise.traffic)
-    last_run = last_runs.get(exercise.id)
+    last_run = runs.get(exercise.id)
     Recommendation { exercise, focus, purpose, gain, is_for_standard, others, last_run }
   })
 
-  chosen = try candidates.min_by(candidate => candidate.preference())
-  if purpose is not :isolate { return chosen }
-  Recommendation { ..chosen, inconclusive_on: inconclusive_on(chosen.exercise.id, sessions) }
+  candidates.min_by(candidate => candidate.preference())
 }
 
 // Lower is better. A confirmation has to count toward the sign-off. Beyond that, the likelier the
 // other skills are to go well, the more surely the result is down to this one.
 fn Recommendation.preference(self) -> (Int, Int, Int, Int) {
-  last_run = @last_run?.day_number() else Int.min_value()
+  last_run = @last_run?.date.day_number() else Int.min_value()
   if @purpose is :confirm {
     (Int(@gain), -@others, -Int(@exercise.traffic), last_run)
   } else {
@@ -294,14 +220,4 @@ fn gain_in(tally: Tally, exercise: Exercise, today: Date) -> Gain {
   }
 
   :nothing
-}
-
-fn last_runs_in(record: Record) -> Map<Id, Date> {
-  var last_runs = Map<Id, Date>()
-  for session in record.sessions {
-    edit last = last_runs.get_or_insert(session.exercise, session.date)
-    if session.date > last { last = session.date }
-  }
-
-  last_runs
 }
