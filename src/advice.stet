@@ -21,27 +21,85 @@ pub type Gain =
   | nothing
   | too_light  // only a pass toward the standard would count, and the exercise is lighter than that
 
+// The order of the advice, from first to last.
+pub type Urgency =
+  | isolation
+  | inconclusive_isolation
+  | missing_pass             // confirming a skill that lacks a pass, with one that counts today
+  | has_its_passes           // confirming a skill that has them all
+  | new_skill_after_refresh  // so that refreshes and new skills take turns
+  | refresh
+  | new_skill
+  | must_wait  // a confirmation that would only count on another day
+
+// A confirmation that could never count has none, and isn't recommended.
+table urgency_of(
+  purpose: Purpose,
+  gain: Gain,
+  inconclusive: Bool,
+  just_refreshed: Bool,
+) -> Urgency? {
+  :isolate   | _                      | false | _     => :isolation
+  :isolate   | _                      | true  | _     => :inconclusive_isolation
+  :confirm   | :today                 | _     | _     => :missing_pass
+  :confirm   | :not_needed            | _     | _     => :has_its_passes
+  :introduce | _                      | _     | true  => :new_skill_after_refresh
+  :refresh   | _                      | _     | _     => :refresh
+  :introduce | _                      | _     | false => :new_skill
+  :confirm   | :another_day           | _     | _     => :must_wait
+  :confirm   | :nothing or :too_light | _     | _     => none
+}
+
 pub data Recommendation {
   exercise: Exercise,
   focus: Id,
+  estimate: Estimate,  // of that skill
   purpose: Purpose,
+  urgency: Urgency,
   gain: Gain,
   is_for_standard: Bool,  // the gain is one of the standard's passes
   others: Chance,         // that the exercise's other skills all go well
   last_run: LastRun?,
 }
 
-// Lower comes first.
-table urgency(purpose: Purpose, gain: Gain, just_refreshed: Bool) -> Int {
-  :isolate   | _            | _     => 0
-  :confirm   | :another_day | _     => 5
-  :confirm   | :not_needed  | _     => 2
-  :confirm   | _            | _     => 1
-  :refresh   | _            | false => 3
-  :introduce | _            | false => 4
-  :introduce | _            | true  => 3
-  :refresh   | _            | true  => 4
+// Which skill comes first. The fields are compared in turn, and lower is first.
+data Priority { urgency: Int, turn: Int, estimate: Int, risk: Int }
+
+Priority is Ordered
+
+fn Recommendation.priority(self) -> Priority {
+  Priority {
+    urgency: Int(@urgency),
+    // Inconclusive exercises take turns, from the one that was run longest ago.
+    turn: if @urgency is :inconclusive_isolation { @last_run_day() } else { 0 },
+    // The lowest goes first, but skills that have all their passes are finished one at a time, from
+    // the highest. If they took turns, each could fade between its turns by as much as a pass adds.
+    estimate: if @urgency is :has_its_passes { -@estimate } else { @estimate },
+    risk: @risk(),
+  }
 }
+
+// Which of a skill's exercises is chosen. The fields are compared in turn, and lower is better.
+data Preference { must_wait: Bool, risk: Int, traffic: Int, last_run: Int }
+
+Preference is Ordered
+
+fn Recommendation.preference(self) -> Preference {
+  traffic = Int(@exercise.traffic)
+  Preference {
+    must_wait: @urgency is :must_wait,
+    risk: @risk(),
+    // A confirmation takes the heaviest, where a pass says the most, and the rest the lightest.
+    traffic: if @purpose is :confirm { -traffic } else { traffic },
+    last_run: @last_run_day(),
+  }
+}
+
+// The chance that another skill goes wrong. The lower it is, the more the result says of this one.
+fn Recommendation.risk(self) -> Int { estimate.certain - @others }
+
+// An exercise that has never been run comes before any that has.
+fn Recommendation.last_run_day(self) -> Int { @last_run?.date.day_number() else Int.min_value() }
 
 // The latest session marked a skill that was signed off on an earlier day, and that was under 60%
 // just before the session.
@@ -106,21 +164,17 @@ pub fn recommend(catalog: Catalog, record: Record, today: Date) -> List<Recommen
     }
   }
 
-  best = standings.filter_map(standing => best_for(standing, open, estimates, runs, today))
+  best = standings.filter_map(
+    standing => best_for(standing, open, estimates, runs, just_refreshed, today)
+  )
 
-  best.sorted_by(each => {
-    // Inconclusive exercises take turns, behind the others that isolate.
-    turn = match each.last_run {
-      some(run) if each.purpose is :isolate and run.is_inconclusive => run.date.day_number()
-      else => Int.min_value()
-    }
+  // With its urgency, each one has all that the claims about the order need.
+  prove every each in best {
+    inconclusive = is_inconclusive(each.exercise.id, record.sessions)
+    each.urgency == urgency_of(each.purpose, each.gain, inconclusive, just_refreshed)
+  }
 
-    // Skills that have all their passes are finished one at a time, from the highest. If they took
-    // turns, each could fade between its turns by as much as a pass adds.
-    chance = estimates[each.focus]
-    rank = if each.purpose is :confirm and each.gain is :not_needed { -chance } else { chance }
-    (urgency(each.purpose, each.gain, just_refreshed), turn, rank, -each.others)
-  })
+  best.sorted_by(each => each.priority())
 }
 
 fn latest_was_refresh(record: Record) -> Bool {
@@ -159,38 +213,42 @@ fn best_for(
   open: [Exercise],
   estimates: Map<Id, Estimate>,
   runs: Map<Id, LastRun>,
+  just_refreshed: Bool,
   today: Date,
 ) -> Recommendation? {
   claim if result is some(best) {
     open.has(best.exercise) and best.exercise.skills.has(best.focus)
   }
 
-  claim if result is some(best) { best.last_run == runs.get(best.exercise.id) }
+  claim if result is some(best) {
+    inconclusive = runs.get(best.exercise.id) is some(run) and run.is_inconclusive
+    best.urgency == urgency_of(best.purpose, best.gain, inconclusive, just_refreshed)
+  }
 
   purpose = try purpose_for(standing)
   focus = standing.skill.id
   candidates = open.filter_map(exercise => {
     if not exercise.skills.has(focus) { return none }
     (gain, is_for_standard) = gain_from(standing, exercise, today)
-    if purpose is :confirm and gain is :nothing | :too_light { return none }
+    last_run = runs.get(exercise.id)
+    inconclusive = last_run is some(run) and run.is_inconclusive
+    urgency = try urgency_of(purpose, gain, inconclusive, just_refreshed)
     rest = exercise.skills.filter(skill => skill != focus).map(skill => estimates[skill])
     others = estimate.chance_all_go_well(rest, exercise.traffic)
-    last_run = runs.get(exercise.id)
-    Recommendation { exercise, focus, purpose, gain, is_for_standard, others, last_run }
+    Recommendation {
+      exercise,
+      focus,
+      estimate: standing.estimate,
+      purpose,
+      urgency,
+      gain,
+      is_for_standard,
+      others,
+      last_run,
+    }
   })
 
   candidates.min_by(candidate => candidate.preference())
-}
-
-// Lower is better. A confirmation has to count toward the sign-off. Beyond that, the likelier the
-// other skills are to go well, the more surely the result is down to this one.
-fn Recommendation.preference(self) -> (Int, Int, Int, Int) {
-  last_run = @last_run?.date.day_number() else Int.min_value()
-  if @purpose is :confirm {
-    (Int(@gain), -@others, -Int(@exercise.traffic), last_run)
-  } else {
-    (0, -@others, Int(@exercise.traffic), last_run)
-  }
 }
 
 // When a pass would count, and whether it would then count toward the standard. The standard's

@@ -22,8 +22,8 @@ pub fn next_exercise(recommendations: [Recommendation], standings: [Standing]) -
   for other in recommendations {
     if shown.size > alternatives_shown { break }
     if not shown.add(other.exercise.id) { continue }
-    must_wait = other.purpose is :confirm and other.gain is :another_day
-    text.add("{if must_wait { "Or, on another day" } else { "Or" }}: {heading(other)}\n")
+    opening = if other.urgency is :must_wait { "Or, on another day" } else { "Or" }
+    text.add("{opening}: {heading(other)}\n")
   }
 
   text
@@ -64,7 +64,7 @@ fn why_this_exercise(choice: Recommendation, standings: [Standing]) -> Text {
     return "{choice.exercise.id} tests it alone, so the result will be clear."
   }
 
-  must_count = choice.purpose is :confirm and choice.gain is not :not_needed
+  must_count = choice.urgency is :missing_pass | :must_wait
   rivals = if must_count { "that would count soonest" } else { "that test it" }
   "Of the open exercises {rivals}, {choice.exercise.id} has the least else to go wrong: {others.join(", ")}."
 }
