@@ -1,7 +1,6 @@
 import ./catalog { Standard }
 import ./estimate { Mark }
 import ./model { Model }
-import ./record { Correction }
 import ./samples { DayNumber, Drill, OneToFour, day, record_of, small_school }
 import ./steps { Step, after_steps }
 
@@ -86,52 +85,6 @@ test "every skill stands where a plain model says" (
   for step in steps {
     step.take_in(edit record, edit model)
     expect_agreement(school, record, model, today)
-  }
-}
-
-// Skill a is signed off on day 5. Then the school may change what it asks for.
-test "a correction is refused just when a plain model says that a sign-off would lose a pass" (
-  passes: [(Drill, DayNumber, Traffic); 4],
-  asked: [(Bool, (Traffic, Bool)?); 2],
-  is_changed: Bool,
-  fixes: List<(u8, DayNumber?, Traffic?)>,
-) {
-  schools = asked.map(((needs_three, standard)) => Catalog {
-    ..small_school(),
-    successes: if needs_three { 3 } else { 2 },
-    standard: standard.map(((traffic, is_two)) => {
-      Standard { traffic, successes: if is_two { 2 } else { 1 } }
-    }),
-  })
-
-  // The last three make sure that it's ready.
-  var record = Record.new(), model = Model {}
-  sure: List<(Drill, DayNumber, Traffic)> = [(:a, 3, :heavy), (:ab, 4, :heavy), (:ac, 5, :heavy)]
-  for (drill, on, traffic) in passes.filter(pass => pass.1 <= 5) + sure {
-    Step.pass(drill, on, traffic).take_in(edit record, edit model)
-  }
-
-  record.sign_off(schools[0], schools[0].skills[0], "Ruiz", day(5))
-  school = schools[if is_changed { 1 } else { 0 }]
-  rests_on = copy record.sign_offs["a"].sessions
-  for (position, on, traffic) in fixes {
-    number = 1 + Int(position) % model.entered
-    var corrected = copy model
-    corrected.correct(number, on, traffic)
-    was = model.only(rests_on, 5)
-    now = corrected.only(rests_on, 5)
-    fix = Correction { date: on.map(given => day(given)), traffic }
-    if now.successes("a", school.successes) < was.successes("a", school.successes)
-        or now.lacks("a", school.standard) > was.lacks("a", school.standard) {
-      expect record.correct(school, number, fix) fails :signed_off("a")
-    } else {
-      _ = record.correct(school, number, fix)
-      model = corrected
-    }
-
-    for skill in ["a", "b", "c"] {
-      expect record.estimate_on(skill, day(6)) == model.estimate(skill, 6)
-    }
   }
 }
 

@@ -2,6 +2,7 @@
 // and a finding never changes once it's entered, so no session reaches a skill that it didn't test.
 import json { Json }
 import time { Date }
+import ./backing
 import ./catalog { Catalog, Exercise, Skill, Traffic }
 import ./estimate { Estimate }
 import ./marking { Finding, Sheet }
@@ -325,13 +326,13 @@ pub fn Record.correct(edit self, catalog: Catalog, number: Int, fix: Correction)
 
   // No skill is left signed off without its passes, and that's the only other reason to refuse.
   claim every skill, sign_off in @sign_offs {
-    progress.keeps_its_passes(sign_off, skill, catalog, old self, self)
+    backing.keeps_its_passes(sign_off, skill, catalog, old self, self)
   }
 
   claim succeeds == match (old @sessions).find_where(session => session.number == number) {
     none => false
     some(at) => every skill, sign_off in old @sign_offs {
-      progress.keeps_its_passes(
+      backing.keeps_its_passes(
         sign_off,
         skill,
         catalog,
@@ -346,7 +347,7 @@ pub fn Record.correct(edit self, catalog: Catalog, number: Int, fix: Correction)
   corrected = @with_correction(at, fix)
   for skill, sign_off in @sign_offs {
     if sign_off.sessions.has(number)
-        and progress.loses_a_pass(sign_off, skill, catalog, self, corrected) {
+        and backing.loses_a_pass(sign_off, skill, catalog, self, corrected) {
       fail CannotChange.signed_off(skill)
     }
   }

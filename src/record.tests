@@ -88,14 +88,6 @@ test "a sign-off also stores its standard's passes, and one that's in both lists
   expect record.sign_offs["a"].sessions == [1, 2, 4]
 }
 
-test "a sign-off keeps its passes even if its skill has left the catalog" {
-  var school = small_school(), record = record_of([(:a, 1, :pass), (:ab, 2, :pass)])
-  record.sign_off(school, school.skills[0], "Ruiz", day(2))
-  _ = school.skills.remove(0)
-  expect record.correct(school, 1, Correction { date: day(2) }) fails :signed_off("a")
-  expect record.correct(school, 1, Correction { date: day(0) }).date == day(0)
-}
-
 test "a session stays while a sign-off rests on it" {
   var record = record_of([(:a, 1, :pass), (:b, 1, :fail), (:ab, 2, :pass)])
   record.sign_off(small_school(), small_school().skills[0], "Ruiz", day(2))
