@@ -75,8 +75,8 @@ These are the ones that neither SPEC.md nor README.md gives.
   later standard, only `status` says so.
 - A sign-off lasts until it's withdrawn, however the estimate falls. Withdrawing one closes the
   exercises that need it.
-- For rule 8, a skill that has left the catalog takes the school's numbers. What a correction does to
-  an estimate doesn't matter.
+- For rule 8, a skill that has left the catalog takes the school's successes and its standard, even a
+  `light` one. What a correction does to an estimate doesn't matter.
 - `correct` refuses a `--date` before 2000 or after today even if the session already has it.
 
 ### The record

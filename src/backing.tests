@@ -1,3 +1,4 @@
+import ./catalog { Standard }
 import ./model { Model }
 import ./record { Correction }
 import ./samples { DayNumber, Drill, day, record_of, small_school }
@@ -55,4 +56,18 @@ test "a sign-off keeps its passes even if its skill has left the catalog" {
   _ = school.skills.remove(0)
   expect record.correct(school, 1, Correction { date: day(2) }) fails :signed_off("a")
   expect record.correct(school, 1, Correction { date: day(0) }).date == day(0)
+}
+
+// The skills that remain each need three successes, so a standard may ask for that many.
+test "a skill that has left the catalog is held to the school's standard, even a light one" {
+  var school = small_school()
+  var record = record_of([(:a, 1, :pass), (:ab, 2, :pass), (:ab_heavy, 3, :pass)])
+  for edit skill in school.skills { skill.successes = 3 }
+  record.sign_off(school, school.skills[0], "Ruiz", day(3))
+  _ = school.skills.remove(0)
+  fix = Correction { date: day(2) }
+  school.standard = Standard { traffic: :light, successes: 3 }
+  expect record.correct(school, 1, fix) fails :signed_off("a")
+  school.standard = none
+  expect record.correct(school, 1, fix).date == day(2)
 }

@@ -14,6 +14,9 @@ pub const secure_percent = 85
 // For this many days after a skill's latest mark, fading doesn't count against its sign-off.
 const grace_days = 7
 
+// Passes are counted in some traffic or heavier, and the required successes are counted in this.
+pub const any_traffic = Traffic.light
+
 pub type Stage =
   | not_tested
   | in_doubt    // its latest mark was a prompt or a failure
@@ -141,7 +144,7 @@ pub fn standing(catalog: Catalog, record: Record, skill: Skill, today: Date) -> 
         or time.days_between(latest.date, today) <= 7)
   }
 
-  overall = tally(record, skill.id, :light, catalog.required(skill))
+  overall = tally(record, skill.id, any_traffic, catalog.required(skill))
   standard = catalog.standard_for(skill)
     .map(needed => tally(record, skill.id, needed.traffic, needed.successes))
 
