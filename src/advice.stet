@@ -255,18 +255,17 @@ fn best_for(
 // passes are successes too, so others only count while more are missing than those will bring.
 fn gain_from(standing: Standing, exercise: Exercise, today: Date) -> (Gain, Bool) {
   if standing.stage is :signed_off(_) { return (:not_needed, false) }
-  needs_others = standing.overall.missing() > standing.missing_for_standard()
-  overall: Gain = if needs_others {
-    gain_in(standing.overall, exercise, today)
-  } else {
-    :not_needed
+  standard = standing.unmet_standard() else {
+    if standing.overall.missing() == 0 { return (:not_needed, false) }
+    return (gain_in(standing.overall, exercise, today), false)
   }
 
-  standard = standing.standard else return (overall, false)
-  if standard.missing() == 0 { return (overall, false) }
-
   toward_standard = gain_in(standard, exercise, today)
-  if needs_others and Int(overall) < Int(toward_standard) { return (overall, false) }
+  if standing.overall.missing() > standard.missing() {
+    overall = gain_in(standing.overall, exercise, today)
+    if Int(overall) < Int(toward_standard) { return (overall, false) }
+  }
+
   (toward_standard, toward_standard is :today | :another_day)
 }
 

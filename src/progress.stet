@@ -51,7 +51,12 @@ pub fn Tally.would_gain(self, exercise: Id, date: Date) -> Bool {
   successes.counted(imagined, @required).size > @counted.size
 }
 
-pub fn Standing.missing_for_standard(self) -> Int { @standard?.missing() else 0 }
+// The standard's tally, while the skill lacks passes for it.
+pub fn Standing.unmet_standard(self) -> read Tally? { unmet(@standard) }
+
+fn unmet(standard: Tally?) -> read Tally? {
+  if standard is some(tallied) and tallied.missing() > 0 { tallied } else { none }
+}
 
 // What a sign-off would rest on. A pass that's in both tallies is given once.
 pub fn Standing.evidence(self) -> List<Success> {
@@ -156,7 +161,7 @@ pub fn standing(catalog: Catalog, record: Record, skill: Skill, today: Date) -> 
     _ if record.sign_offs.get(skill.id) is some(sign_off) => :signed_off(sign_off)
     none => :not_tested
     some(seen) if seen.finding.mark is not :pass => :in_doubt
-    some(_) if overall.missing() > 0 or (standard?.missing() else 0) > 0 => :short
+    some(_) if overall.missing() > 0 or unmet(standard) is not none => :short
     some(seen) => {
       judged_on = if time.days_between(seen.date, today) <= grace_days { seen.date } else { today }
       if is_secure(record.estimate_on(skill.id, judged_on)) { :ready } else { :not_secure }

@@ -63,7 +63,7 @@ fn expect_agreement(school: Catalog, record: Record, model: Model, today: Int) {
     expect found.estimate == model.estimate(id, today)
     expect found.latest?.session == model.latest(id)?.session
     expect found.overall.counted.size == model.successes(id, required)
-    expect found.missing_for_standard() == model.lacks(id, standard)
+    expect (found.unmet_standard()?.missing() else 0) == model.lacks(id, standard)
     expect "{found.stage}" == model.stage(id, required, standard, today)
   }
 }

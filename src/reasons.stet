@@ -102,11 +102,8 @@ fn nothing_to_run(standings: [Standing]) -> Text {
 
 // Lighter exercises may be open, and would add a success, though not one that the standard lacks.
 fn with_its_traffic(standing: Standing) -> Text {
-  if standing.standard is some(standard) and standard.missing() > 0 {
-    return "{standing.skill.id} ({report.in_traffic(standard.traffic)})"
-  }
-
-  standing.skill.id
+  standard = standing.unmet_standard() else return standing.skill.id
+  "{standing.skill.id} ({report.in_traffic(standard.traffic)})"
 }
 
 fn standing_of(skill: Id, standings: [Standing]) -> Standing {

@@ -83,7 +83,7 @@ pub fn status(standings: [Standing]) -> Text {
 
 // A sign-off stands even if the standard has since been added or raised.
 fn status_text(standing: Standing) -> Text {
-  is_short = standing.stage is :signed_off(_) and standing.missing_for_standard() > 0
+  is_short = standing.stage is :signed_off(_) and standing.unmet_standard() is not none
   "{stage_text(standing)}{if is_short { ", short of the standard" } else { "" }}"
 }
 
@@ -100,16 +100,13 @@ pub fn stage_text(standing: Standing) -> Text {
 
 fn missing_successes(standing: Standing) -> Text {
   missing = standing.overall.missing()
-  if standing.standard is some(standard) and standard.missing() > 0 {
-    traffic = in_traffic(standard.traffic)
-    if missing > standard.missing() {
-      return "{more_successes(missing)}, {standard.missing()} {traffic}"
-    }
-
-    return "{more_successes(standard.missing())} {traffic}"
+  standard = standing.unmet_standard() else return more_successes(missing)
+  traffic = in_traffic(standard.traffic)
+  if missing > standard.missing() {
+    return "{more_successes(missing)}, {standard.missing()} {traffic}"
   }
 
-  more_successes(missing)
+  "{more_successes(standard.missing())} {traffic}"
 }
 
 fn more_successes(count: Int) -> Text { count.with_noun("more success", "more successes") }
