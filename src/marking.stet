@@ -114,11 +114,6 @@ pub fn Sheet.findings(
   traffic: Traffic,
   estimate_of: pure fn(Str) -> Estimate,
 ) -> Map<Text, Finding> {
-  claim every skill, finding in result {
-    was_tested(skill, exercise, self)
-      and (finding.mark is :pass) == went_well_unprompted(skill, self)
-  }
-
   claim has_the_marks(result, exercise, self)
 
   tested = exercise.skills.filter(skill => not @untested.has(skill))

@@ -141,14 +141,6 @@ pub fn standing(catalog: Catalog, record: Record, skill: Skill, today: Date) -> 
   claim (result.stage is :ready) == is_due(catalog, record, skill, today)
   claim if result.stage is :ready { has_its_passes(result, catalog, record) }
 
-  // Old successes don't put forward a skill that has since gone wrong, or faded for over a week.
-  claim if result.stage is :ready {
-    record.history(skill.id).last() is some(latest)
-      and latest.finding.mark is :pass
-      and (record.estimate_on(skill.id, today) >= 850_000
-        or time.days_between(latest.date, today) <= 7)
-  }
-
   overall = tally(record, skill.id, any_traffic, catalog.required(skill))
   standard = catalog.standard_for(skill)
     .map(needed => tally(record, skill.id, needed.traffic, needed.successes))

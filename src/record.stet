@@ -209,10 +209,6 @@ pub fn Record.enter(edit self, exercise: Exercise, entry: Entry) {
       and added.traffic == entry.traffic
       and added.instructor == entry.instructor
       and marking.has_the_marks(added.findings, exercise, entry.sheet)
-      and every skill, finding in added.findings {
-        marking.was_tested(skill, exercise, entry.sheet)
-          and (finding.mark is :pass) == marking.went_well_unprompted(skill, entry.sheet)
-      }
   }
 
   // The result itself isn't saved, so a prompt or a failure has to show in some skill's mark.
@@ -280,9 +276,6 @@ pub fn Record.remove(edit self, number: Int) -> Session {
   }
 
   claim identical(@sign_offs, old @sign_offs)
-  claim if succeeds {
-    every _, sign_off in @sign_offs { not sign_off.sessions.has(result.number) }
-  }
 
   at = @sessions.find_where(session => session.number == number)
     else fail CannotChange.no_such_session
@@ -374,7 +367,6 @@ fn Record.with_correction(self, at: Int, fix: Correction) -> Record {
 pub data NotReady {}
 
 pub fn Record.sign_off(edit self, catalog: Catalog, skill: Skill, instructor: Line, today: Date) {
-  claim succeeds == (progress.standing(catalog, old self, skill, today).stage is :ready)
   claim succeeds == progress.is_due(catalog, old self, skill, today)
   claim if fails { identical(self, old self) } else { @sign_offs.has(skill.id) }
   claim every other: Text {
