@@ -23,16 +23,16 @@ pub type Gain =
 
 // The order of the advice, from first to last.
 pub type Urgency =
-  | isolation
-  | inconclusive_isolation
+  | isolation                // of a skill that's under 85% after a poor mark
+  | inconclusive_isolation   // the same, with an exercise that's inconclusive
   | missing_pass             // confirming a skill that lacks a pass, with one that counts today
   | has_its_passes           // confirming a skill that has them all
   | new_skill_after_refresh  // so that refreshes and new skills take turns
-  | refresh
-  | new_skill
-  | must_wait  // a confirmation that would only count on another day
+  | refresh                  // of a skill that's signed off, but under 60%
+  | new_skill                // if the latest session wasn't a refresh
+  | must_wait                // a confirmation that would only count on another day
 
-// A confirmation that could never count has none, and isn't recommended.
+// The rows are in that order. A confirmation that could never count isn't recommended at all.
 table urgency_of(
   purpose: Purpose,
   gain: Gain,
