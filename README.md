@@ -1,13 +1,17 @@
 # trainee
 
-Builds a picture of a trainee controller's separate skills from mixed simulator exercises. After each
-session it updates the estimates, recommends the next exercise with its reasons, and lists the skills
-that are ready for an instructor's sign-off.
+`trainee` is a command for instructors who train air traffic controllers. A simulator exercise tests
+several skills at once, so a poor result rarely says which one is weak. You enter the marks after each
+session, and the program keeps an estimate for each separate skill. It recommends the next exercise
+with its reasons, and lists the skills that are ready for your sign-off.
 
-## Running it
+## Getting started
 Build it with `stet release -o out/trainee`, and put out/ on your PATH. Run it in a folder that has
 the school's catalog.json, or name that folder with `--school`. It keeps a file for each trainee in
-trainees/ there. To try it, copy [example/catalog.json](example/catalog.json) to an empty folder:
+trainees/ there.
+
+To try it, copy [example/catalog.json](example/catalog.json) to an empty folder. The examples on this
+page follow on from one another there. In the first, Ann fails exercise B4, though her phraseology was good:
 
     $ trainee enroll ann
     Enrolled ann.
@@ -25,6 +29,9 @@ trainees/ there. To try it, copy [example/catalog.json](example/catalog.json) to
     Or, on another day: B1, Radio drill (light traffic), to confirm phraseology
 
     Ready for sign-off: none
+
+She passes the recommended exercise the next day, and that puts a skill forward for you to sign:
+
     $ trainee record ann B2 pass --today 2027-01-06 | tail -n 2
     Ready for sign-off:
       phraseology (85%): passed B4 on 2027-01-05, B2 on 2027-01-06
@@ -35,6 +42,60 @@ trainees/ there. To try it, copy [example/catalog.json](example/catalog.json) to
 isn't held to 2000 as `--date` is, so a slip in its year can be saved. With an old date, a sign-off is
 judged on that day and backdated.
 
+## How a skill is judged
+### Successes
+A success is an unprompted pass at a skill. Each skill needs the number that the catalog gives, and no
+two of those may share an exercise or a day. So passing A, B and C on Monday, and C again on Tuesday and
+Wednesday, makes two successes and not three. A school can also set a [standard](#standards), which asks
+for passes in heavier traffic.
+
+### Estimates
+An estimate is the chance that the skill is mastered. It starts at 30%, never passes 95%, and each mark
+revises it by Bayes' rule. Heavy traffic makes a pass count for more and a failure for less. A prompt
+counts as half a failure. When several skills share the blame for a poor result, it falls mostly on
+those that were already weak. Without practice, an estimate fades halfway back to 30% every 90 days.
+
+**These numbers haven't been fitted to real trainees' results, or validated on them.**
+
+### Being ready for sign-off
+A skill is ready once it has its successes and any standard's passes, its latest mark is an unprompted
+pass, and its estimate is at least 85%. Through the seventh day after that mark's session, this goes by
+the estimate that the mark left on its own day, and after that by today's. Printed percentages are always
+today's, so a skill can be ready at 82%.
+
+The ready list gives the passes that a sign-off would rest on. It also counts the skill's prompts and
+failures, shared or its own, that are dated on or after the earliest of those passes. That count is
+there for whoever signs, and doesn't keep the skill off the list.
+
+## How the next exercise is chosen
+An exercise is open once all its prerequisites are signed off. For each skill that needs work, the
+program picks the open exercise whose other skills are likeliest to go well. A confirmation is picked
+from those that would count soonest. It recommends them in this order, and within each step the lowest
+estimate goes first, unless the step says otherwise:
+
+1. It isolates a skill that's under 85% after a poor mark.
+2. It isolates such a skill whose exercise is inconclusive, beginning with the exercise whose latest
+   session has the earliest date.
+3. It confirms a skill that still lacks a pass, whether that's a required success or its standard's.
+4. It confirms a skill that has all its passes. Here the highest estimate goes first, so that each gets
+   to 85% before it fades.
+5. It refreshes a skill that's signed off but under 60%, and then introduces a new skill. If the latest
+   session was a refresh, introducing comes before refreshing.
+6. Last comes a confirmation that has to wait for another day.
+
+While a skill lacks passes for its standard, it's confirmed with an exercise that would add one, by the
+catalog's traffic. Another success will do only while more of those are missing than of the standard's
+passes.
+
+An exercise is inconclusive if its latest two sessions, by date and then order of entry, each have a mark
+that `history` shows as shared. **This won't find every weakness.** Two skills that are only tested
+together can't be told apart by overall results, and an inconclusive exercise is still recommended while
+there's nothing else to isolate. If you saw which skill went wrong, mark it with `--fail` or `--prompted`.
+
+**With more than 30 days between sessions, a trainee may never reach 85%,** even with nothing but passes.
+Light passes that are seven weeks apart never get there.
+
+## Commands
 | Command | What it does |
 |-|-|
 | `check` | Looks for mistakes in the catalog, and for skills that could never be signed off |
@@ -46,16 +107,22 @@ judged on that day and backdated.
 | `history TRAINEE` | Lists the sessions. `remove TRAINEE SESSION` takes out one that was a mistake |
 | `correct TRAINEE SESSION` | Gives a session a new `--date`, a new `--traffic`, or both |
 
-**Marks.** Give a skill its own mark with `--pass`, `--prompted` or `--fail`, or say that it never
-came up with `--untested`. The exercise's other skills take its result. They share the blame for a
-poor one, unless a skill's own mark already explains it. A poor result is refused if every tested
-skill is marked `--pass`. `record` also takes `--date`, `--traffic`, `--by`, and `--again` for a second
-run of an exercise on one day. A `--date` has to be from 2000-01-01 to today.
+A command exits with 1 if it refuses a request, 2 for a bad command line or file, and 3 if the work was
+done but the report couldn't be printed.
+
+### Entering a session
+Give a skill its own mark with `--pass`, `--prompted` or `--fail`, or say that it never came up with
+`--untested`. The exercise's other skills take its result. They share the blame for a poor one, unless a
+skill's own mark already explains it. A poor result is refused if every tested skill is marked `--pass`.
+
+`record` also takes `--date`, `--traffic`, `--by`, and `--again` for a second run of an exercise on one
+day. A `--date` has to be from 2000-01-01 to today.
 
 Enter late sessions oldest first. A session's blame is shared out when it's entered, from the sessions
 that are already there, so another order can give other estimates.
 
-**Corrections.** If you forgot `--date` or `--traffic`, mend the session by its number:
+### Correcting a session
+If you forgot `--date` or `--traffic`, mend the session by its number:
 
     $ trainee correct ann 1 --date 2027-01-04 --traffic heavy --today 2027-01-06
     Corrected session 1: B4 on 2027-01-04, heavy traffic
@@ -67,63 +134,37 @@ would lose a pass that it needs, as when the pass would share a day with another
 sign-off, or be too light for the standard. Withdraw the sign-off first. A record that already has a
 date before 2000 still opens, and can be corrected.
 
-**The catalog** gives the `successes` that a skill needs, which a skill may override. Each exercise
-has its `traffic` (`light`, `moderate` or `heavy`), the `skills` that it tests, and any
-`prerequisites`, which are skills.
+## The catalog
+The catalog lists the school's `skills` and `exercises`. It gives the `successes` that a skill needs,
+which a skill may override. Each exercise has its `traffic` (`light`, `moderate` or `heavy`), the
+`skills` that it tests, and any `prerequisites`, which are skills.
 
-**A standard** has a skill seen under load before it's put forward. Give one to a skill, or at the
-catalog's top for the skills without their own:
+### Standards
+A standard has a skill seen under load before it's put forward. Give one to a skill, or at the catalog's
+top for the skills without their own. To try it, put this in place of scanning's entry in your copy:
 
-    {"id": "scanning", "title": "Scanning", "standard": {"traffic": "heavy", "successes": 1}}
+    {"id": "scanning", "title": "Scanning", "standard": {"traffic": "moderate", "successes": 1}}
 
 The skill then also needs that many unprompted passes in that traffic or heavier, no two sharing an
 exercise or a day. They go by the traffic that was recorded, and may also be among its required
 successes. Both fields are needed, and the number is from 1 to the skill's required successes. A
-standard of `light` acts as none. The ready list gives both sets of passes, and a sign-off rests on both:
+standard of `light` acts as none.
 
-    scanning (95%): passed R2 on 2027-01-04, S2 on 2027-01-05; in heavy traffic, S1 on 2027-01-08
+The ready list gives both sets of passes, and a sign-off rests on both. Here Ann needs a prompt along
+the way, so the list counts that too:
+
+    $ trainee record ann S1 prompted --today 2027-01-07 > /dev/null
+    $ trainee record ann S1 pass --today 2027-01-08 > /dev/null
+    $ trainee record ann B4 pass --today 2027-01-09 | tail -n 3
+    Ready for sign-off:
+      scanning (94%): passed B2 on 2027-01-06, S1 on 2027-01-08, B4 on 2027-01-09; in moderate or heavy traffic, S1 on 2027-01-08
+        Poor marks since 2027-01-06: 1, the latest on 2027-01-07
 
 `check` warns if too few exercises in that traffic will ever open. If you add or raise a standard
 mid-course, sign-offs stand, and `status` marks those that are `short of the standard`.
 
-**The ready list** also counts a skill's prompts and failures, shared or its own, that are dated on or
-after the earliest pass on its line. They're there for whoever signs, and don't keep it off the list:
-
-    phraseology (89%): passed B1 on 2027-01-04, B2 on 2027-01-05
-      Poor marks since 2027-01-04: 30, the latest on 2027-02-04
-
-It exits with 1 if it refuses a request, 2 for a bad command line or file, and 3 if the work was done
-but the report couldn't be printed.
-
-## How it decides
-- An estimate is the chance that the skill is mastered. It starts at 30%, never passes 95%, and each
-  mark revises it by Bayes' rule. Heavy traffic makes a pass count for more and a failure for less.
-  A prompt counts as half a failure. Shared blame falls mostly on the skills that were already weak.
-- Without practice, an estimate fades halfway back to 30% every 90 days.
-- A skill is ready once it has its successes and any standard's passes, its latest mark is an
-  unprompted pass, and its estimate is at least 85%. Through the seventh day after that mark's session,
-  this goes by the estimate that the mark left on its own day, and after that by today's. Printed
-  percentages are always today's, so a skill can be ready at 82%.
-- It recommends, in this order: isolating a skill that's under 85% after a poor mark, confirming
-  progress, refreshing a skill that's signed off but under 60%, introducing a new skill, and a
-  confirmation that has to wait for another day. If the latest session was a refresh, introducing
-  comes before refreshing. The lowest estimate goes first, except as below. For each skill, it picks the
-  open exercise whose other skills are likeliest to go well.
-- An exercise is inconclusive if its latest two sessions, by date and then order of entry, each have a
-  mark that `history` shows as shared. Among the skills to isolate, those whose exercise is inconclusive
-  go last, beginning with the exercise whose latest session has the earliest date. **This won't find
-  every weakness.** Two skills that are only tested together can't be told apart by overall results, and
-  an inconclusive exercise is still recommended while there's nothing else to isolate. If you saw which
-  skill went wrong, mark it with `--fail` or `--prompted`.
-- While a skill lacks passes for its standard, it's confirmed with an exercise that would add one, by
-  the catalog's traffic. Another success will do only while more of those are missing than of the
-  standard's passes.
-- Among the confirmations that needn't wait, the skills that still lack a pass come first, whether it's
-  a required success or their standard's, with the lowest estimate first. Then come those that have all
-  their passes, with the highest first, so that each gets to 85% before it fades.
-
-## What's proved, and what's tested
-Proved, for the functions that make these decisions and for any record that has been read:
+## What's proved
+These rules are proved for the functions that make the decisions, and for any record that has been read.
 - **Being put forward.** A skill is ready exactly when all of these hold:
   - It isn't signed off, and its latest mark is an unprompted pass.
   - It has its required number of unprompted passes, no two sharing an exercise or a day.
@@ -162,8 +203,8 @@ It's also proved that `record`, `remove`, `correct`, `sign-off` and `withdraw` n
 changes, and that `check`, `next`, `status` and `history` write nothing. The compiler checks that files
 are only written by enrolling a trainee or saving a changed record.
 
-Where the proofs stop:
-- They show that a skill was ready when it was signed off, by the record as it was then. The sign-off
+### Where the proofs stop
+- The proofs show that a skill was ready when it was signed off, by the record as it was then. The sign-off
   stands even if a correction, a removal or a late entry shows that its estimate was under 85% that day,
   or that its latest mark was poor.
 - They tell exercises apart by their ids, so one that's renamed in the catalog can count twice.
@@ -176,29 +217,28 @@ Where the proofs stop:
 - They say nothing of a call that panics, as asking for an estimate before the skill's latest session
   would. The commands refuse such a day first, which is only tested.
 
-Only tested:
-- The estimates' values and the sharing of blame. They're compared, along with every skill's standing,
-  with a plain model in src/model.tests that shares no code with them, as sessions are entered,
-  corrected and removed.
-- The choice of the recommendations and their purposes, which must wait for another day, the rest of
-  their order, and that there is one whenever it would help. The orders of isolating and of
-  confirming, and what a pass would add to a standard, are compared with the plain model.
-- That trainees finish, and `check`'s warnings. Simulated trainees who pass the recommended exercise at
-  least every 30 days, and are signed off when ready, get just the skills that `check` doesn't warn of, in
-  generated catalogs of up to eight skills. They also finish the example, and catalogs of up to 12 skills
-  that are tested one at a time. Daily ones finish catalogs of up to 60 skills that are all to be confirmed
-  at once, with standards and without. **With more than 30 days between sessions, a trainee may never
-  reach 85%,** even with nothing but passes. Light passes that are seven weeks apart never get there.
-- That a hidden weakness is found in the example catalog. A simulated trainee who does poorly in every
-  exercise of one skill, from any point of the course, is sent to isolate it within six poor sessions,
-  unless the course ends first.
-- That a `--date` before 2000 or after today, a repeated exercise without `--again`, and enrolling a
-  trainee twice are refused.
-- Reading the command line and the catalog, passing them to the functions above, turning a record into
-  JSON and back, today's date, and all that's printed. The ready list's poor marks are compared with the
-  plain model.
-- That a change is saved whole or not at all through a crash, a power cut or a disk failure, that a
-  refused command saves nothing, and that commands which run at once lose nothing.
+## What's only tested
+- The estimates' values and the sharing of blame are compared with a plain model in src/model.tests,
+  which shares no code with them. So is every skill's standing, as sessions are entered, corrected and
+  removed.
+- Tests check which exercises are recommended and for what purpose, which must wait for another day, the
+  rest of their order, and that there's a recommendation whenever one would help. The orders of isolating
+  and of confirming, and what a pass would add to a standard, are compared with the plain model.
+- Simulations show that trainees finish, and that `check` warns of the right skills. Trainees who pass
+  the recommended exercise at least every 30 days, and are signed off when ready, get just the skills that
+  `check` doesn't warn of, in generated catalogs of up to eight skills. They also finish the example, and
+  catalogs of up to 12 skills that are tested one at a time. Daily trainees finish catalogs of up to 60
+  skills that are all to be confirmed at once, with standards and without.
+- Simulations also show that a hidden weakness is found in the example catalog. A trainee who does poorly
+  in every exercise of one skill, from any point of the course, is sent to isolate it within six poor
+  sessions, unless the course ends first.
+- Tests check that the commands refuse a `--date` before 2000 or after today, a repeated exercise without
+  `--again`, and enrolling a trainee twice.
+- Tests cover reading the command line and the catalog, passing them to the proved functions, turning a
+  record into JSON and back, finding today's date, and all that's printed. The ready list's poor marks are
+  compared with the plain model.
+- Tests on a simulated machine check that a change is saved whole or not at all through a crash, a power
+  cut or a disk failure, that a refused command saves nothing, and that commands which run at once lose
+  nothing.
 
-The model's numbers haven't been validated on real trainees. [NOTES.md](NOTES.md) has the rules
-that must always hold, and the finer points.
+[NOTES.md](NOTES.md) has the rules that must always hold, and the finer points that this page leaves out.
